@@ -1,0 +1,9 @@
+// The colors, from the 256 that nearly every terminal has.
+import extra/tui { Color }
+
+pub const earth = Color.numbered(238)
+pub const grit = Color.numbered(240)
+pub const floor = Color.numbered(233)
+pub const straw = Color.numbered(220)
+pub const ink = Color.numbered(16)
+pub const vole = Color.numbered(231)
