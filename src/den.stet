@@ -41,6 +41,8 @@ pub fn is_open(cell: Cell) -> Bool { is_floor(cell) or cell == nest }
 pub const cells: List<Cell> =
   List.filled_by(columns * rows, at => Cell { column: at % columns, row: at / columns })
 
+pub const walls: List<Cell> = cells.filter(cell => not is_floor(cell))
+
 test "the doorstep is the only way into the nest" {
   expect Direction.all.map(way => nest.toward(way)).filter(cell => is_open(cell)) == [doorstep]
 }

@@ -19,3 +19,5 @@ test "arrows, hjkl and wasd all walk" {
 }
 
 test "a refusal is explained" { expect screen_after("j").contains("frozen hard") }
+
+test "the bear's face is drawn" { expect screen_after("").contains("░░╰╯░░░░░░╰╯░░") }

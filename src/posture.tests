@@ -1,0 +1,48 @@
+fn any_posture() -> Posture {
+  Posture {
+    pose: each(Pose.all),
+    faces_east: each(false, true),
+    across: each(-1..=1),
+    down: each(-1..=1),
+  }
+}
+
+test "he has one nose and two eyes, and covers over a third of the floor" {
+  posture = any_posture()
+  expect den.cells.count(cell => posture.part_at(cell) == :nose) == 1
+  expect den.cells.count(cell => posture.part_at(cell) == :eye) == 2
+  expect den.cells.count(cell => posture.covers(cell)) * 3
+    > den.cells.count(cell => den.is_floor(cell))
+}
+
+test "a posture fits just when all of him is on the floor" {
+  posture = any_posture()
+  expect posture.fits() == den.cells.all(cell => den.is_floor(cell) or not posture.covers(cell))
+}
+
+test "he can't sprawl into a rounded corner, though he can curl up there" {
+  expect first.fits()
+  expect not Posture { pose: :sprawled, across: -1, down: -1 }.fits()
+  expect Posture { pose: :curled, across: -1, down: -1 }.fits()
+}
+
+test "a move changes one thing, and can be undone" {
+  from = any_posture()
+  for to in from.neighbors() {
+    shuffles = (to.across - from.across).abs() + (to.down - from.down).abs()
+    expect shuffles + [to.pose != from.pose, to.faces_east != from.faces_east].count(is_so => is_so)
+      == 1
+    expect to.neighbors().has(from)
+  }
+}
+
+test "from the hollow he can shuffle four ways or roll onto either side" {
+  expect first.neighbors() == [
+    Posture { pose: :sprawled, down: -1 },
+    Posture { pose: :sprawled, across: 1 },
+    Posture { pose: :sprawled, down: 1 },
+    Posture { pose: :sprawled, across: -1 },
+    Posture { pose: :paws_south },
+    Posture { pose: :paws_north },
+  ]
+}
