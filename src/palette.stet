@@ -8,7 +8,7 @@ pub const straw = Color.numbered(220)
 pub const ink = Color.numbered(16)
 pub const vole = Color.numbered(231)
 
-pub const dark_fur = Color.numbered(58)
+pub const dark_fur = Color.numbered(52)
 pub const fur = Color.numbered(94)
 pub const face = Color.numbered(130)
 pub const belly = Color.numbered(137)

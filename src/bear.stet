@@ -1,0 +1,59 @@
+// The bear from turn to turn: he chooses a posture, stirs, and then moves into it.
+import ./comfort { Nuisance }
+import ./den { Cell }
+import ./posture { Posture }
+
+pub const stir_turns = 5
+
+pub type Countdown = Int where 1 <= it <= stir_turns
+
+// The vole gets `turns_left` more actions before he moves.
+pub data Stir { to: Posture, turns_left: Countdown }
+
+pub type Bear { pub readonly posture: Posture, pub readonly stir: Stir? = none }
+  claim @posture.fits()
+  claim if @stir is some(stir) { stir.to.fits() }
+
+pub fn Bear.new(lying: Posture) -> Bear {
+  require lying.fits()
+
+  Bear { posture: lying }
+}
+
+pub fn Bear.covers(self, cell: Cell) -> Bool { @posture.covers(cell) }
+
+// Whether this is bare ground that he's about to come down on.
+pub fn Bear.threatens(self, cell: Cell) -> Bool {
+  @stir is some(stir) and stir.to.covers(cell) and not @covers(cell)
+}
+
+pub fn Bear.pass_turn(edit self, nuisances: [Nuisance]) {
+  claim follows(old self, self, nuisances)
+
+  stir = @stir else {
+    @stir = comfort.choose(@posture, nuisances).map(to => Stir { to, turns_left: stir_turns })
+    return
+  }
+
+  if stir.turns_left > 1 {
+    @stir = Stir { ..stir, turns_left: stir.turns_left - 1 }
+  } else {
+    (@posture, @stir) = (stir.to, none)
+  }
+}
+
+// All that he may do in one turn. Once he has shown a posture, nothing changes his mind or hurries
+// him.
+pub spec fn follows(before: Bear, after: Bear, nuisances: [Nuisance]) -> Bool {
+  match (before.stir, after.stir) {
+    (none, none) =>
+      after.posture == before.posture and comfort.choose(before.posture, nuisances) is none
+    (none, some(begun)) => after.posture == before.posture
+      and begun.turns_left == 5
+      and comfort.choose(before.posture, nuisances) == begun.to
+    (some(shown), some(still)) => after.posture == before.posture
+      and still.to == shown.to
+      and still.turns_left == shown.turns_left - 1
+    (some(shown), none) => shown.turns_left == 1 and after.posture == shown.to
+  }
+}

@@ -1,0 +1,66 @@
+// How uncomfortable the bear would be in a posture, and which one he'd move to.
+import ./den { Cell }
+import ./posture { Part, Pose, Posture }
+
+pub type Kind = draft | drip | tickle
+pub type Strength = Int where 1 <= it <= 30
+
+// Something that bothers whichever part of him lies on its cell.
+pub data Nuisance { kind: Kind, cell: Cell, strength: Strength }
+
+// How much each part minds a draft, a drip and a tickle.
+table sensitivities(part: Part) -> [u8; 3] {
+  :nose                    => [8, 9, 8]
+  :ear                     => [4, 8, 6]
+  :brow or :eye or :muzzle => [3, 4, 3]
+  :belly                   => [3, 5, 3]
+  :paw                     => [3, 3, 5]
+  :tail                    => [2, 3, 4]
+  :leg                     => [2, 2, 2]
+  :back                    => [1, 1, 0]
+}
+
+pub fn sensitivity(part: Part, kind: Kind) -> Int { sensitivities(part)[Int(kind)] }
+
+// Left in peace, he drifts back to the hollow in the middle of the den and stretches out.
+const ache_per_shuffle = 25
+
+table cramp(pose: Pose) -> Int {
+  :sprawled or :paws_south or :paws_north => 0
+  :curled                                 => 25
+}
+
+pub fn Nuisance.bother(self, lying: Posture) -> Int {
+  part = lying.part_at(@cell) else return 0
+  @strength * sensitivity(part, @kind)
+}
+
+pub fn discomfort(lying: Posture, nuisances: [Nuisance]) -> Int {
+  ache = (lying.across.abs() + lying.down.abs()) * ache_per_shuffle
+  ache + cramp(lying.pose) + nuisances.sum(nuisance => nuisance.bother(lying))
+}
+
+// Returns the posture that he'd move to, or none if he'd stay as he is.
+pub fn choose(from: Posture, nuisances: [Nuisance]) -> Posture? {
+  // No neighbor that fits is more comfortable than where he ends up.
+  claim every other in from.neighbors() {
+    if other.fits() {
+      discomfort(result else from, nuisances) <= discomfort(other, nuisances)
+    }
+  }
+
+  // He only moves to a neighbor that fits, and that's a relief.
+  claim if result is some(to) {
+    from.neighbors().has(to)
+      and to.fits()
+      and discomfort(to, nuisances) < discomfort(from, nuisances)
+  }
+
+  var best: Posture? = none, least = discomfort(from, nuisances)
+  for other in from.neighbors() {
+    felt = discomfort(other, nuisances)
+    if felt < least and other.fits() { (best, least) = (other, felt) }
+  }
+
+  best
+}
