@@ -21,6 +21,11 @@ pub fn Cell.toward(self, direction: Direction, steps: Int = 1) -> Cell {
   Cell { column: @column + direction.across * steps, row: @row + direction.down * steps }
 }
 
+// The distance with diagonals allowed, so the eight cells around one are all 1 away.
+pub fn Cell.distance(self, other: Cell) -> Int {
+  max((@column - other.column).abs(), (@row - other.row).abs())
+}
+
 // How thick the side walls are in a row. They're thicker at each end, which rounds the corners.
 table wall_thickness(row: Int) -> Int {
   1       => 4

@@ -2,6 +2,8 @@
 // color.
 import extra/tui { Color, Frame, Style }
 import ./den { Cell }
+import ./comfort { Nuisance }
+import ./cracks { Crack }
 import ./game { Game }
 import ./palette
 import ./posture { Part }
@@ -13,16 +15,54 @@ pub const height = den.rows
 data Tile { glyph: Text, color: Color, background: Color }
 
 pub fn draw(edit frame: Frame, game: Game) {
+  nuisances = game.nuisances()
   for cell in den.cells {
-    tile = tile_at(game, cell)
+    tile = tile_at(game, cell, nuisances)
     style = Style { color: tile.color, background: tile.background }
     frame.put(cell.column * 2, cell.row, tile.glyph, style)
   }
 }
 
-fn tile_at(game: Game, cell: Cell) -> Tile {
-  if cell == game.vole { return vole_tile() }
-  if game.bear.part_at(cell) is some(part) { bear_tile(part) } else { ground_tile(cell) }
+fn tile_at(game: Game, cell: Cell, nuisances: [Nuisance]) -> Tile {
+  if cell == game.vole { return vole_tile(game) }
+  if game.bear.threatens(cell) {
+    return Tile { glyph: "!!", color: palette.vole, background: palette.danger }
+  }
+
+  if Crack.all.first_where(crack => crack.cell == cell) is some(crack) {
+    return crack_tile(game, crack)
+  }
+
+  part = game.bear.posture.part_at(cell)
+  under = if part is some(found) { bear_tile(found) } else { ground_tile(cell) }
+  if part is not none and game.bear.stir is some(stir) and not stir.to.covers(cell) {
+    return Tile { ..under, glyph: "//", color: palette.ink }
+  }
+
+  // His face and the doorstep are landmarks, so nothing blows over them.
+  if part == :eye or part == :nose or cell == den.doorstep { return under }
+  nuisance = nuisances.filter(it => it.cell == cell).max_by(it => it.strength) else return under
+  Tile { ..under, glyph: nuisance_glyph(nuisance), color: palette.frost }
+}
+
+fn nuisance_glyph(nuisance: Nuisance) -> Str {
+  match nuisance.kind {
+    :draft => if nuisance.strength > 4 { "≈≈" } else if nuisance.strength > 2 { "~~" } else { "~ " }
+    :drip => "',"
+    :tickle => "**"
+  }
+}
+
+fn crack_tile(game: Game, crack: Crack) -> Tile {
+  if game.moss.plugs_up(crack) {
+    return Tile { glyph: "%%", color: palette.ink, background: palette.moss }
+  }
+
+  if crack.wall is none {
+    return Tile { glyph: "\\/", color: palette.vole, background: palette.water }
+  }
+
+  Tile { glyph: "><", color: palette.ink, background: palette.frost }
 }
 
 table bear_tile(part: Part) -> Tile {
@@ -38,8 +78,10 @@ table bear_tile(part: Part) -> Tile {
   :nose   => Tile { glyph: "▜▛", color: palette.ink, background: palette.muzzle }
 }
 
-fn vole_tile() -> Tile {
-  Tile { glyph: "~@", color: palette.ink, background: palette.vole }
+fn vole_tile(game: Game) -> Tile {
+  glyph = if game.moss.is_carried { "@%" } else { "~@" }
+  color = if game.bear.threatens(game.vole) { palette.danger } else { palette.ink }
+  Tile { glyph, color, background: palette.vole }
 }
 
 fn ground_tile(cell: Cell) -> Tile {

@@ -13,3 +13,8 @@ pub const fur = Color.numbered(94)
 pub const face = Color.numbered(130)
 pub const belly = Color.numbered(137)
 pub const muzzle = Color.numbered(180)
+
+pub const moss = Color.numbered(70)
+pub const frost = Color.numbered(159)
+pub const water = Color.numbered(33)
+pub const danger = Color.numbered(124)

@@ -15,7 +15,7 @@ pub fn show(edit app: App) {
   )
   ui.label(app.message)
   ui.spacer()
-  ui.label("arrows move  . wait  q quit")
+  ui.label("arrows move  space moss  . wait  q quit")
 
   ui.on_event(event => {
     :key(key, :plain) = event else return false
@@ -32,6 +32,7 @@ table action_for(key: Key) -> Action? {
   :right or :char('l') or :char('d') => :walk(:east)
   :down or :char('j') or :char('s')  => :walk(:south)
   :left or :char('h') or :char('a')  => :walk(:west)
+  :char(' ') or :enter               => :work
   :char('.')                         => :wait
   else                               => none
 }

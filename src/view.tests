@@ -21,3 +21,11 @@ test "arrows, hjkl and wasd all walk" {
 test "a refusal is explained" { expect screen_after("j").contains("frozen hard") }
 
 test "the bear's face is drawn" { expect screen_after("").contains("░░╰╯░░░░░░╰╯░░") }
+
+test "a stir marks the floor that he'll cover, and the cells that he'll leave" {
+  to_west_crack = "kkk" + "h".repeat(15) + "kkkkkk"
+  calm = screen_after(to_west_crack)
+  expect not calm.contains("!!") and not calm.contains("//")
+  stirring = screen_after(to_west_crack + " ")
+  expect stirring.contains("!!") and stirring.contains("//") and stirring.contains("@%")
+}
