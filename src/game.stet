@@ -4,23 +4,39 @@ import ./comfort { Nuisance }
 import ./cracks { Moss }
 import ./den { Cell, Direction }
 import ./posture
+import ./seeds { Cache, Seeds }
 
-// `work` moves the moss at a crack.
+// `work` digs at a cache, or moves the moss at a crack.
 pub type Action = walk(Direction) | work | wait
 
 // Why an action can't be taken. A refused action doesn't use up a turn.
-pub type Refusal = wall | door_blocked | nothing_here | no_moss | already_plugged
+pub type Refusal =
+  | wall
+  | door_blocked
+  | nothing_here
+  | no_moss
+  | already_plugged
+  | cache_covered
+  | cache_empty
+  | cheeks_full
 
 pub type Game {
   pub readonly turn: Size,
   pub readonly vole: Cell,
   pub readonly bear: Bear,
   pub readonly moss: Moss,
+  pub readonly seeds: Seeds,
 }
   claim den.is_open(@vole)
 
 pub fn Game.new() -> Game {
-  Game { turn: 0, vole: den.nest, bear: Bear.new(posture.first), moss: Moss.new() }
+  Game {
+    turn: 0,
+    vole: den.nest,
+    bear: Bear.new(posture.first),
+    moss: Moss.new(),
+    seeds: Seeds.new(),
+  }
 }
 
 pub fn Game.is_door_blocked(self) -> Bool { @bear.covers(den.doorstep) }
@@ -33,9 +49,16 @@ pub fn Game.nuisances(self) -> List<Nuisance> {
 pub fn Game.play(edit self, action: Action) {
   claim if fails { identical(self, old self) }
 
+  // A cache only changes when she digs a seed out of it, which she can't do through the bear.
+  claim every cache: Cache {
+    @seeds.left_in(cache)
+      == (old self).seeds.left_in(cache)
+        - (if (old self).digs(action, cache) and succeeds { 1 } else { 0 })
+  }
+
   match action {
     :walk(direction) => @walk(direction)
-    :work => @move_moss()
+    :work => if seeds.cache_at(@vole) is some(cache) { @dig(cache) } else { @move_moss() }
     :wait => {}
   }
 
@@ -43,11 +66,23 @@ pub fn Game.play(edit self, action: Action) {
   @turn += 1
 }
 
+spec fn Game.digs(self, action: Action, cache: Cache) -> Bool {
+  action is :work and @vole == cache.cell and not @bear.covers(cache.cell)
+}
+
 fn Game.walk(edit self, direction: Direction) {
   next = @vole.toward(direction)
   if not den.is_open(next) { fail Refusal.wall }
   if @is_door_blocked() and (next == den.nest or @vole == den.nest) { fail Refusal.door_blocked }
   @vole = next
+  if next == den.nest { @seeds.empty_cheeks() }
+}
+
+fn Game.dig(edit self, cache: Cache) {
+  if @seeds.left_in(cache) == 0 { fail Refusal.cache_empty }
+  if @bear.covers(cache.cell) { fail Refusal.cache_covered }
+  if @seeds.cheeks == seeds.cheek_room { fail Refusal.cheeks_full }
+  @seeds.dig(cache)
 }
 
 fn Game.move_moss(edit self) {

@@ -44,3 +44,34 @@ test "moss can't be moved without a crack, a tuft or room for it" {
   game.vole = Cell { column: 1, row: 7 }
   expect game.play(:work) fails :already_plugged
 }
+
+test "he has gone to sleep on every cache" {
+  cache = each(Cache.all)
+  var game = Game { ..Game.new(), vole: cache.cell }
+  expect game.play(:work) fails :cache_covered
+}
+
+test "she digs a cheekful at a time, and unloads it in the nest" {
+  sleeper = Bear.new(posture.Posture { pose: :sprawled, down: 1 })
+  var game = Game { ..Game.new(), bear: sleeper }
+  for refusal in [Refusal.cheeks_full, :cache_empty] {
+    game.vole = Cache.north_east.cell
+    for _ in 0..6 {
+      game.bear = sleeper
+      game.play(:work)
+    }
+
+    expect game.seeds.cheeks == 6
+    expect game.refusal_of(:work) == refusal
+    game.vole = den.doorstep
+    game.play(:walk(:south))
+  }
+
+  expect game.seeds.buried == [12, 0, 12, 12] and game.seeds.cheeks == 0
+  expect game.seeds.pantry + game.seeds.eaten == 16
+}
+
+fn Game.refusal_of(edit self, action: Action) -> Refusal? {
+  @play(action) catch refusal { return refusal }
+  none
+}

@@ -7,6 +7,7 @@ import ./cracks { Crack }
 import ./game { Game }
 import ./palette
 import ./posture { Part }
+import ./seeds { Cache }
 
 // A cell is two characters wide, which makes it about square.
 pub const width = den.columns * 2
@@ -25,6 +26,10 @@ pub fn draw(edit frame: Frame, game: Game) {
 
 fn tile_at(game: Game, cell: Cell, nuisances: [Nuisance]) -> Tile {
   if cell == game.vole { return vole_tile(game) }
+  if seeds.cache_at(cell) is some(cache) and game.seeds.left_in(cache) > 0 {
+    return cache_tile(game, cache)
+  }
+
   if game.bear.threatens(cell) {
     return Tile { glyph: "!!", color: palette.vole, background: palette.danger }
   }
@@ -51,6 +56,20 @@ fn nuisance_glyph(nuisance: Nuisance) -> Str {
     :drip => "',"
     :tickle => "**"
   }
+}
+
+// She remembers how many seeds are in each cache, even when he's lying on it.
+fn cache_tile(game: Game, cache: Cache) -> Tile {
+  glyph = game.seeds.left_in(cache).zero_pad(2)
+  if game.bear.covers(cache.cell) {
+    return Tile { glyph, color: palette.straw, background: palette.dark_fur }
+  }
+
+  if game.bear.threatens(cache.cell) {
+    return Tile { glyph, color: palette.straw, background: palette.danger }
+  }
+
+  Tile { glyph, color: palette.ink, background: palette.straw }
 }
 
 fn crack_tile(game: Game, crack: Crack) -> Tile {

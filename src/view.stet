@@ -15,7 +15,7 @@ pub fn show(edit app: App) {
   )
   ui.label(app.message)
   ui.spacer()
-  ui.label("arrows move  space moss  . wait  q quit")
+  ui.label("arrows move  space dig, moss  . wait  q quit")
 
   ui.on_event(event => {
     :key(key, :plain) = event else return false

@@ -29,3 +29,5 @@ test "a stir marks the floor that he'll cover, and the cells that he'll leave" {
   stirring = screen_after(to_west_crack + " ")
   expect stirring.contains("!!") and stirring.contains("//") and stirring.contains("@%")
 }
+
+test "the caches show their numbers through the bear" { expect screen_after("").count("12") == 4 }
