@@ -4,7 +4,7 @@ import ./words
 
 pub type App { pub readonly game: Game, pub readonly message: Text = "" }
 
-pub fn App.new() -> App { App { game: Game.new() } }
+pub fn App.new(seed: u32) -> App { App { game: Game.new(seed) } }
 
 pub fn App.act(edit self, action: Action) {
   @message = ""

@@ -2,6 +2,7 @@
 import ./comfort { Nuisance }
 import ./den { Cell, Direction }
 import ./posture { Posture }
+import ./weather { Weather }
 
 // A crack in a wall lets in a draft. One with no wall is in the roof, and drips on its cell.
 pub table Crack | cell: Cell                   | wall: Direction? {
@@ -23,11 +24,15 @@ pub fn within_reach(from: Cell, lying: Posture) -> Crack? {
 }
 
 const draft_length = 6
+const windward_draft_length = 7
 const drip_strength = 6
+const thaw_drip_strength = 12
 
 // Returns what comes in while the crack is open.
-pub fn Crack.nuisances(self) -> List<Nuisance> {
-  if @wall is some(wall) { draft(@cell, wall, draft_length) } else { drip(@cell, drip_strength) }
+pub fn Crack.nuisances(self, outside: Weather) -> List<Nuisance> {
+  wall =
+    @wall else return drip(@cell, if outside is :thaw { thaw_drip_strength } else { drip_strength })
+  draft(@cell, wall, if outside.wind == wall { windward_draft_length } else { draft_length })
 }
 
 // A draft spreads and weakens as it blows away from the wall.

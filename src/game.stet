@@ -5,6 +5,7 @@ import ./cracks { Moss }
 import ./den { Cell, Direction }
 import ./posture
 import ./seeds { Cache, Seeds }
+import ./weather { Weather, Winter }
 
 // `work` digs at a cache, or moves the moss at a crack.
 pub type Action = walk(Direction) | work | wait
@@ -21,6 +22,7 @@ pub type Refusal =
   | cheeks_full
 
 pub type Game {
+  pub readonly winter: Winter,
   pub readonly turn: Size,
   pub readonly vole: Cell,
   pub readonly bear: Bear,
@@ -29,8 +31,9 @@ pub type Game {
 }
   claim den.is_open(@vole)
 
-pub fn Game.new() -> Game {
+pub fn Game.new(seed: u32) -> Game {
   Game {
+    winter: Winter.new(seed),
     turn: 0,
     vole: den.nest,
     bear: Bear.new(posture.first),
@@ -41,8 +44,10 @@ pub fn Game.new() -> Game {
 
 pub fn Game.is_door_blocked(self) -> Bool { @bear.covers(den.doorstep) }
 
+pub fn Game.weather(self) -> Weather { @winter.on_turn(@turn) }
+
 pub fn Game.nuisances(self) -> List<Nuisance> {
-  @moss.open_cracks().flat_map(crack => crack.nuisances())
+  @moss.open_cracks().flat_map(crack => crack.nuisances(@weather()))
 }
 
 // Takes the vole's action, and then lets one turn pass.
@@ -62,8 +67,8 @@ pub fn Game.play(edit self, action: Action) {
     :wait => {}
   }
 
-  @bear.pass_turn(@nuisances())
   @turn += 1
+  @bear.pass_turn(@nuisances())
 }
 
 spec fn Game.digs(self, action: Action, cache: Cache) -> Bool {

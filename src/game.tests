@@ -1,21 +1,21 @@
 test "a step takes a turn, and bumping into a wall doesn't" {
-  var game = Game.new()
+  var game = Game.new(1)
   expect game.play(:walk(:west)) fails :wall
   game.play(:walk(:north))
   expect game.vole == den.doorstep and game.turn == 1
 }
 
 test "she can climb over him" {
-  var game = Game.new()
+  var game = Game.new(1)
   for _ in 0..8 { game.play(:walk(:north)) }
   expect game.bear.posture.part_at(game.vole) == :belly
 }
 
 test "she can't get in or out while he lies on the doorstep" {
   sleeper = Bear.new(posture.Posture { pose: :curled, down: 1 })
-  var inside = Game { ..Game.new(), bear: sleeper }
+  var inside = Game { ..Game.new(1), bear: sleeper }
   expect inside.play(:walk(:north)) fails :door_blocked
-  var outside = Game { ..Game.new(), bear: sleeper, vole: den.doorstep }
+  var outside = Game { ..Game.new(1), bear: sleeper, vole: den.doorstep }
   expect outside.play(:walk(:south)) fails :door_blocked
 }
 
@@ -24,7 +24,7 @@ fn Game.wait_for(edit self, turns: Int) {
 }
 
 test "he lies still until moss is moved, and then gets his face out of the draft" {
-  var game = Game { ..Game.new(), vole: Cell { column: 1, row: 7 } }
+  var game = Game { ..Game.new(1), vole: Cell { column: 1, row: 7 } }
   game.wait_for(10)
   expect game.bear == Bear.new(posture.first)
 
@@ -35,7 +35,7 @@ test "he lies still until moss is moved, and then gets his face out of the draft
 }
 
 test "moss can't be moved without a crack, a tuft or room for it" {
-  var game = Game.new()
+  var game = Game.new(1)
   expect game.play(:work) fails :nothing_here
   game.vole = Cell { column: 18, row: 16 }
   expect game.play(:work) fails :no_moss
@@ -47,13 +47,13 @@ test "moss can't be moved without a crack, a tuft or room for it" {
 
 test "he has gone to sleep on every cache" {
   cache = each(Cache.all)
-  var game = Game { ..Game.new(), vole: cache.cell }
+  var game = Game { ..Game.new(1), vole: cache.cell }
   expect game.play(:work) fails :cache_covered
 }
 
 test "she digs a cheekful at a time, and unloads it in the nest" {
   sleeper = Bear.new(posture.Posture { pose: :sprawled, down: 1 })
-  var game = Game { ..Game.new(), bear: sleeper }
+  var game = Game { ..Game.new(1), bear: sleeper }
   for refusal in [Refusal.cheeks_full, :cache_empty] {
     game.vole = Cache.north_east.cell
     for _ in 0..6 {

@@ -10,7 +10,11 @@ import ./app { App }
 import ./view
 
 // Live as a vole in the den of a hibernating bear.
-data Options is cli.Cli {}
+data Options {
+  winter: u32?,  // play winter number N, whose weather is always the same
+}
+
+Options is cli.Cli { winter as "--winter N" }
 
 // How long the program has to finish after a signal such as SIGTERM.
 const time_to_stop = 5s
@@ -29,8 +33,8 @@ fn run_on_screen(edit app: App) -> ui.Ending {
 }
 
 fn main() -> u8 {
-  _ = cli.read<Options>("wintering") catch e { return cli.report(e) }
-  var app = App.new()
+  options = cli.read<Options>("wintering") catch e { return cli.report(e) }
+  var app = App.new(options.winter else u32(Random.below(10_000)))
   ending = run_on_screen(edit app) catch e {
     return io.report(1, "wintering: can't use the terminal: {e}")
   }

@@ -9,7 +9,7 @@ fn type_keys(edit app: App, keys: Str) -> Text {
 }
 
 fn screen_after(keys: Str) -> Text {
-  var app = App.new()
+  var app = App.new(1)
   type_keys(edit app, keys)
 }
 
