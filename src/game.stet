@@ -1,5 +1,6 @@
 // One winter: its state, and what a turn does to it. This module knows nothing about the screen.
 import ./bear { Bear }
+import ./body { Body }
 import ./comfort { Nuisance }
 import ./cracks { Moss }
 import ./den { Cell, Direction }
@@ -20,11 +21,15 @@ pub type Refusal =
   | cache_covered
   | cache_empty
   | cheeks_full
+  | game_over
+
+pub type Outcome = spring | frozen | starved | squashed
 
 pub type Game {
   pub readonly winter: Winter,
   pub readonly turn: Size,
   pub readonly vole: Cell,
+  pub readonly body: Body,
   pub readonly bear: Bear,
   pub readonly moss: Moss,
   pub readonly seeds: Seeds,
@@ -36,6 +41,7 @@ pub fn Game.new(seed: u32) -> Game {
     winter: Winter.new(seed),
     turn: 0,
     vole: den.nest,
+    body: Body {},
     bear: Bear.new(posture.first),
     moss: Moss.new(),
     seeds: Seeds.new(),
@@ -50,6 +56,14 @@ pub fn Game.nuisances(self) -> List<Nuisance> {
   @moss.open_cracks().flat_map(crack => crack.nuisances(@weather()))
 }
 
+// Returns how the winter ended, or none if it hasn't.
+pub fn Game.outcome(self) -> Outcome? {
+  if @body.bruises == body.fatal_bruises { return :squashed }
+  if @body.warmth == 0 { return :frozen }
+  if @body.belly == 0 { return :starved }
+  if @turn >= weather.spring { :spring } else { none }
+}
+
 // Takes the vole's action, and then lets one turn pass.
 pub fn Game.play(edit self, action: Action) {
   claim if fails { identical(self, old self) }
@@ -61,14 +75,58 @@ pub fn Game.play(edit self, action: Action) {
         - (if (old self).digs(action, cache) and succeeds { 1 } else { 0 })
   }
 
+  // The bear keeps to his warnings.
+  claim if succeeds { bear.follows(old @bear, @bear, @nuisances()) }
+
+  // She's hurt only by ending the last turn of a stir on a cell that was marked.
+  claim if succeeds {
+    is_caught = (old @bear).threatens(@vole) and (old @bear).stir?.turns_left == 1
+    @body.bruises == old @body.bruises + (if is_caught { 1 } else { 0 })
+  }
+
+  // He's the only heater.
+  claim if @body.warmth > old @body.warmth { body.is_near(@vole, @bear.posture) }
+
+  // Nobody passes a blocked door.
+  claim if (old @bear).covers(den.doorstep) { (@vole == den.nest) == (old @vole == den.nest) }
+
+  if @outcome() is not none { fail Refusal.game_over }
   match action {
     :walk(direction) => @walk(direction)
     :work => if seeds.cache_at(@vole) is some(cache) { @dig(cache) } else { @move_moss() }
     :wait => {}
   }
 
+  @pass_turn()
+}
+
+fn Game.pass_turn(edit self) {
+  require @body.bruises < body.fatal_bruises
+
   @turn += 1
-  @bear.pass_turn(@nuisances())
+  nuisances = @nuisances()
+  was_on_floor = not @bear.covers(@vole)
+  @bear.pass_turn(nuisances)
+
+  // If he comes down on her, she wriggles out on top of him.
+  if was_on_floor and @bear.covers(@vole) { @body.bruises += 1 }
+  @body.warm_by(body.warming(@vole, @bear.posture, nuisances))
+  @body.grow_hungry()
+  if @body.has_room_for_seed() { @nibble() }
+}
+
+fn Game.nibble(edit self) {
+  require @body.has_room_for_seed()
+
+  if @seeds.cheeks > 0 {
+    @seeds.eat_from_cheeks()
+  } else if @vole == den.nest and @seeds.pantry > 0 {
+    @seeds.eat_from_pantry()
+  } else {
+    return
+  }
+
+  @body.eat_seed()
 }
 
 spec fn Game.digs(self, action: Action, cache: Cache) -> Bool {

@@ -57,7 +57,7 @@ test "she digs a cheekful at a time, and unloads it in the nest" {
   for refusal in [Refusal.cheeks_full, :cache_empty] {
     game.vole = Cache.north_east.cell
     for _ in 0..6 {
-      game.bear = sleeper
+      (game.bear, game.body) = (sleeper, Body {})
       game.play(:work)
     }
 
@@ -74,4 +74,58 @@ test "she digs a cheekful at a time, and unloads it in the nest" {
 fn Game.refusal_of(edit self, action: Action) -> Refusal? {
   @play(action) catch refusal { return refusal }
   none
+}
+
+// He has just begun to stir, and will shuffle south onto the cell that she's on.
+fn in_his_way() -> Game {
+  var game = Game { ..Game.new(1), vole: Cell { column: 1, row: 7 } }
+  game.play(:work)
+  Game { ..game, vole: Cell { column: 13, row: 13 } }
+}
+
+test "she's bruised once if she stays on a marked cell, and the third bruise is the last" {
+  var game = in_his_way()
+  game.body.bruises = each(0, 2)
+  had = game.body.bruises
+  game.wait_for(4)
+  expect game.body.bruises == had
+  game.play(:wait)
+  expect game.body.bruises == had + 1
+  expect game.outcome() == if had == 2 { some(Outcome.squashed) } else { none }
+}
+
+test "climbing onto him at the last moment is safe" {
+  var game = in_his_way()
+  game.wait_for(4)
+  game.play(:walk(:north))
+  expect game.bear.posture != posture.first and game.body.bruises == 0
+}
+
+fn Game.wait_for_end(edit self) -> Outcome {
+  loop {
+    if @outcome() is some(outcome) { return outcome }
+    @play(:wait)
+  }
+}
+
+test "she freezes far from him, and starves on top of him" {
+  var far = Game { ..Game.new(1), vole: Cell { column: 14, row: 1 } }
+  expect far.wait_for_end() == :frozen and far.turn == 20
+  var near = Game { ..Game.new(1), vole: Cell { column: 14, row: 8 } }
+  expect near.wait_for_end() == :starved and near.turn == 94 and near.seeds.pantry == 4
+}
+
+test "she eats from the pantry as soon as she has room" {
+  var game = Game.new(1)
+  game.wait_for(13)
+  expect game.seeds.pantry == 4
+  game.play(:wait)
+  expect game.seeds.pantry == 3 and game.body.belly == 278
+}
+
+test "spring ends the game" {
+  var game = Game { ..Game.new(1), turn: weather.spring - 1 }
+  game.play(:wait)
+  expect game.outcome() == :spring
+  expect game.play(:wait) fails :game_over
 }

@@ -45,3 +45,15 @@ pub fn Seeds.dig(edit self, cache: Cache) {
 }
 
 pub fn Seeds.empty_cheeks(edit self) { (@pantry, @cheeks) = (@pantry + @cheeks, 0) }
+
+pub fn Seeds.eat_from_cheeks(edit self) {
+  require @cheeks > 0
+
+  (@cheeks, @eaten) = (@cheeks - 1, @eaten + 1)
+}
+
+pub fn Seeds.eat_from_pantry(edit self) {
+  require @pantry > 0
+
+  (@pantry, @eaten) = (@pantry - 1, @eaten + 1)
+}

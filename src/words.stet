@@ -10,4 +10,5 @@ pub table refusal(reason: Refusal) -> Str {
   :cache_covered   => "Your seeds are right here, under all this bear."
   :cache_empty     => "You've dug this cache bare."
   :cheeks_full     => "Your cheeks are full. Take the seeds home to your nest."
+  :game_over       => "This winter is over."
 }
