@@ -7,6 +7,11 @@ pub type App { pub readonly game: Game, pub readonly message: Text = "" }
 pub fn App.new(seed: u32) -> App { App { game: Game.new(seed) } }
 
 pub fn App.act(edit self, action: Action) {
-  @message = ""
-  @game.play(action) catch refusal { @message = words.refusal(refusal) }
+  before = @game
+  @game.play(action) catch refusal {
+    @message = words.refusal(refusal)
+    return
+  }
+
+  @message = words.news(before, @game)
 }

@@ -16,6 +16,10 @@ pub type Bruises = Int where 0 <= it <= fatal_bruises
 
 pub data Body { warmth: Warmth = max_warmth, belly: Belly = max_belly, bruises: Bruises = 0 }
 
+pub fn Body.is_cold(self) -> Bool { @warmth * 3 < max_warmth }
+
+pub fn Body.is_starving(self) -> Bool { @belly * 3 < max_belly }
+
 pub fn Body.warm_by(edit self, change: Int) { @warmth = (@warmth + change).clamp(0, max_warmth) }
 
 pub fn Body.grow_hungry(edit self) { @belly = max(@belly - hunger_per_turn, 0) }

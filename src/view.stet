@@ -1,21 +1,27 @@
 // How the screen is laid out, and what each key does.
 import extra/term_ui as ui
-import extra/tui { Key }
+import extra/tui { Key, Style }
 import ./app { App }
 import ./game { Action }
 import ./map
+import ./panel
+import ./words
 
 // This runs again after every key or timer, so change the state only inside a handler.
 pub fn show(edit app: App) {
-  ui.label("Wintering with a Bear")
-  ui.canvas(
-    width: :fixed(map.width),
-    height: :fixed(map.height),
-    (edit frame) => map.draw(edit frame, app.game),
-  )
-  ui.label(app.message)
+  ui.row(gap: 3, () => {
+    ui.label("Wintering with a Bear", style: Style { bold: true })
+    ui.label(words.calendar(app.game))
+  })
+
+  ui.row(height: :fixed(map.height), gap: 1, () => {
+    ui.canvas(width: :fixed(map.width), (edit frame) => map.draw(edit frame, app.game))
+    panel.show(app.game)
+  })
+
+  messages(app)
   ui.spacer()
-  ui.label("arrows move  space dig, moss  . wait  q quit")
+  ui.label("arrows move  space dig, moss  . wait  q quit", style: Style { dim: true })
 
   ui.on_event(event => {
     :key(key, :plain) = event else return false
@@ -25,6 +31,24 @@ pub fn show(edit app: App) {
   })
 
   if ui.is_pressed(:char('q')) { ui.quit() }
+}
+
+fn messages(app: App) {
+  if app.game.outcome() is some(outcome) {
+    ui.text(words.ending(app.game, outcome), style: Style {
+      bold: true,
+      color: if outcome is :spring { :green } else { :red },
+    })
+
+    return
+  }
+
+  ui.text(app.message)
+  if words.warning(app.game) is some(warning) {
+    ui.label(warning, style: Style { color: :red, bold: true })
+  }
+
+  ui.label(words.hint(app.game), style: Style { color: :yellow })
 }
 
 table action_for(key: Key) -> Action? {

@@ -1,5 +1,7 @@
 // A Session runs the view with no terminal.
 
+import ./game { Game }
+
 // Types these keys, and returns the text on the screen.
 fn type_keys(edit app: App, keys: Str) -> Text {
   var session = ui.Session.new((80, 24))
@@ -31,3 +33,21 @@ test "a stir marks the floor that he'll cover, and the cells that he'll leave" {
 }
 
 test "the caches show their numbers through the bear" { expect screen_after("").count("12") == 4 }
+
+test "the top line gives the week and the forecast" {
+  expect screen_after("..")
+    .contains("Week 1 of 10: still air, {Game.new(1).winter.on_turn(100).title} in 98")
+}
+
+test "she's told of the moss, the countdown and the seeds that he leaves" {
+  to_west_crack = "kkk" + "h".repeat(15) + "kkkkkk"
+  expect screen_after(to_west_crack).contains("Space pulls the moss out")
+  expect screen_after(to_west_crack + " ").contains("You tug the moss out.")
+  expect screen_after(to_west_crack + " .").contains("Moves in 4")
+  expect screen_after(to_west_crack + " llll.").contains("moved off some of your seeds")
+}
+
+test "she's warned before she starves, and told when she has" {
+  expect screen_after("k".repeat(8) + ".".repeat(60)).contains("You're starving")
+  expect screen_after("k".repeat(8) + ".".repeat(100)).contains("You starved in week 1")
+}

@@ -1,5 +1,11 @@
 // What the game says to the player.
-import ./game { Refusal }
+import ./comfort { Kind }
+import ./cracks
+import ./den
+import ./game { Game, Outcome, Refusal }
+import ./posture { Part, Pose }
+import ./seeds
+import ./weather
 
 pub table refusal(reason: Refusal) -> Str {
   :wall            => "The earth is frozen hard."
@@ -11,4 +17,119 @@ pub table refusal(reason: Refusal) -> Str {
   :cache_empty     => "You've dug this cache bare."
   :cheeks_full     => "Your cheeks are full. Take the seeds home to your nest."
   :game_over       => "This winter is over."
+}
+
+pub fn calendar(game: Game) -> Text {
+  if game.turn >= weather.spring { return "Spring" }
+  week = weather.week_of(game.turn) + 1
+  turns_left = week * weather.turns_per_week - game.turn
+  next = if week == weather.weeks {
+    "spring"
+  } else {
+    game.winter.on_turn(game.turn + turns_left).title
+  }
+
+  "Week {week} of {weather.weeks}: {game.weather().title}, {next} in {turns_left}"
+}
+
+pub table pose(lying: Pose) -> Str {
+  :sprawled                  => "Flat on his back"
+  :paws_south or :paws_north => "On his side"
+  :curled                    => "Curled up"
+}
+
+table kind_name(kind: Kind) -> Str {
+  :draft  => "Draft"
+  :drip   => "Drip"
+  :tickle => "Tickle"
+}
+
+fn part_name(part: Part) -> Str {
+  if part is :brow | :eye | :muzzle { "face" } else { part.name }
+}
+
+// Returns what's bothering him, with the worst first.
+pub fn complaints(game: Game) -> List<Text> {
+  var bothers = Map<Text, Int>()
+  for nuisance in game.nuisances() {
+    part = game.bear.posture.part_at(nuisance.cell) else continue
+    bothers.get_or_insert(
+      "{kind_name(nuisance.kind)} on his {part_name(part)}",
+      0,
+    ) += nuisance.bother(game.bear.posture)
+  }
+
+  bothers.entry_list().filter(it => it.value > 0).sorted_by(it => -it.value).map(it => it.key)
+}
+
+// Tells what has happened between two moments.
+pub fn news(before: Game, after: Game) -> Text {
+  var told = List<Text>()
+  if after.body.bruises > before.body.bruises {
+    told.push("He comes down on you! You wriggle out, bruised.")
+  }
+
+  if after.moss.is_carried != before.moss.is_carried {
+    told.push(if after.moss.is_carried { "You tug the moss out." } else { "You plug the crack." })
+  }
+
+  if after.seeds.buried != before.seeds.buried { told.push("You dig up a seed.") }
+  if after.vole == den.nest and before.seeds.cheeks > 0 {
+    told.push("You empty your cheeks into the nest.")
+  }
+
+  if after.weather() != before.weather() {
+    told.push("The weather turns to {after.weather().title}.")
+  }
+
+  if seeds.Cache.all.any(
+    cache => after.seeds.left_in(cache) > 0
+      and before.bear.covers(cache.cell)
+      and not after.bear.covers(cache.cell)
+  ) {
+    told.push("He has moved off some of your seeds!")
+  }
+
+  told.join(" ")
+}
+
+// Returns what she has to act on soon, if there's anything.
+pub fn warning(game: Game) -> Text? {
+  if game.bear.stir is some(stir) and game.bear.threatens(game.vole) {
+    return "He'll be on top of you in {stir.turns_left.with_noun("turn", "turns")}. Get off the red cells!"
+  }
+
+  if game.body.is_cold() { return "You're freezing. Climb onto the bear." }
+  if game.body.is_starving() { return "You're starving. Find a seed." }
+  if game.bear.threatens(den.doorstep) { return "He's about to lie across your door." }
+  none
+}
+
+// Says what she can do where she's standing.
+pub fn hint(game: Game) -> Str {
+  if seeds.cache_at(game.vole) is some(cache) and game.seeds.left_in(cache) > 0 {
+    return if game.bear.covers(cache.cell) {
+      "There are seeds under him here."
+    } else {
+      "Space digs up a seed."
+    }
+  }
+
+  crack = cracks.within_reach(game.vole, game.bear.posture) else return ""
+  if not game.moss.can_move(crack) { return "" }
+  if game.moss.is_carried {
+    "Space plugs this crack."
+  } else {
+    "Space pulls the moss out of this crack."
+  }
+}
+
+pub fn ending(game: Game, outcome: Outcome) -> Text {
+  week = min(weather.week_of(game.turn) + 1, weather.weeks)
+  match outcome {
+    :spring => "Spring! The bear yawns and lumbers out, and never knows that you were there. You saved {(game.seeds.pantry + game.seeds.cheeks).with_noun("seed", "seeds")} to plant."
+    :frozen => "You froze in week {week}, too far from the only warm thing in the den."
+    :starved => "You starved in week {week}. The bear sleeps on."
+    :squashed => "He rolled on you once too often, in week {week}. He didn't mean it."
+  }
 }

@@ -1,0 +1,85 @@
+// The column beside the map: how the vole is doing, and what's bothering the bear.
+import extra/term_ui as ui
+import extra/tui { Color, Run, Style }
+import ./body
+import ./game { Game }
+import ./palette
+import ./seeds { Cache }
+import ./words
+
+pub const width = 23
+const bar_width = 14
+const heading = Style { bold: true }
+
+pub fn show(game: Game) {
+  ui.column(width: :fixed(width), () => {
+    vole(game)
+    ui.label("")
+    stores(game)
+    ui.label("")
+    sleeper(game)
+  })
+}
+
+fn vole(game: Game) {
+  warming = body.warming(game.vole, game.bear.posture, game.nuisances())
+  ui.label("You", style: heading)
+  gauge(
+    "Warm ",
+    game.body.warmth,
+    body.max_warmth,
+    :yellow,
+    if warming > 0 { " +{warming}" } else { " {warming}" },
+  )
+  gauge("Fed  ", game.body.belly, body.max_belly, :green, "")
+  marks("Lives  ", body.fatal_bruises - game.body.bruises, body.fatal_bruises, "♥", :red)
+}
+
+fn stores(game: Game) {
+  ui.label("Seeds", style: heading)
+  marks("Cheeks ", game.seeds.cheeks, seeds.cheek_room, "●", :yellow)
+  ui.label("Nest   {game.seeds.pantry}")
+  ui.label("Buried {Cache.all.sum(cache => game.seeds.left_in(cache))}")
+}
+
+fn sleeper(game: Game) {
+  ui.label("The bear", style: heading)
+  if game.bear.stir is some(stir) {
+    ui.label(" Moves in {stir.turns_left} ", style: Style {
+      color: palette.vole,
+      background: palette.danger,
+      bold: true,
+    })
+  } else {
+    ui.label(words.pose(game.bear.posture.pose))
+  }
+
+  for complaint in words.complaints(game).first_items(4) {
+    ui.label(complaint, style: Style { color: :cyan })
+  }
+
+  if game.is_door_blocked() {
+    ui.label("Blocking your door!", style: Style { color: :red, bold: true })
+  }
+}
+
+fn gauge(title: Str, value: Int, most: Int, color: Color, note: Str) {
+  filled = (value * bar_width).ceil_div(most)
+  ui.styled_text([
+    Run { text: title },
+    Run {
+      text: "█".repeat(filled),
+      style: Style { color: if value * 3 < most { :red } else { color } },
+    },
+    Run { text: "·".repeat(bar_width - filled), style: Style { dim: true } },
+    Run { text: note },
+  ])
+}
+
+fn marks(title: Str, count: Int, most: Int, mark: Str, color: Color) {
+  ui.styled_text([
+    Run { text: title },
+    Run { text: "{mark} ".repeat(count), style: Style { color } },
+    Run { text: "· ".repeat(most - count), style: Style { dim: true } },
+  ])
+}
