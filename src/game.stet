@@ -9,7 +9,7 @@ import ./seeds { Cache, Seeds }
 import ./weather { Weather, Winter }
 
 // `work` digs at a cache, or moves the moss at a crack.
-pub type Action = walk(Direction) | work | wait
+pub type Action = walk(Direction) | work | tickle | wait
 
 // Why an action can't be taken. A refused action doesn't use up a turn.
 pub type Refusal =
@@ -21,9 +21,15 @@ pub type Refusal =
   | cache_covered
   | cache_empty
   | cheeks_full
+  | nothing_to_tickle
+  | not_ticklish
   | game_over
 
 pub type Outcome = spring | frozen | starved | squashed
+
+// An itch fades by 1 each turn.
+const footstep_itch = 3
+const tickle_itch = 13
 
 pub type Game {
   pub readonly winter: Winter,
@@ -33,6 +39,7 @@ pub type Game {
   pub readonly bear: Bear,
   pub readonly moss: Moss,
   pub readonly seeds: Seeds,
+  itches: List<Nuisance> = [],
 }
   claim den.is_open(@vole)
 
@@ -53,7 +60,7 @@ pub fn Game.is_door_blocked(self) -> Bool { @bear.covers(den.doorstep) }
 pub fn Game.weather(self) -> Weather { @winter.on_turn(@turn) }
 
 pub fn Game.nuisances(self) -> List<Nuisance> {
-  @moss.open_cracks().flat_map(crack => crack.nuisances(@weather()))
+  @moss.open_cracks().flat_map(crack => crack.nuisances(@weather())) + @itches
 }
 
 // Returns how the winter ended, or none if it hasn't.
@@ -94,6 +101,7 @@ pub fn Game.play(edit self, action: Action) {
   match action {
     :walk(direction) => @walk(direction)
     :work => if seeds.cache_at(@vole) is some(cache) { @dig(cache) } else { @move_moss() }
+    :tickle => @tickle()
     :wait => {}
   }
 
@@ -104,6 +112,9 @@ fn Game.pass_turn(edit self) {
   require @body.bruises < body.fatal_bruises
 
   @turn += 1
+  @itches = @itches.filter_map(
+    itch => comfort.Strength.of(itch.strength - 1).map(strength => Nuisance { ..itch, strength })
+  )
   nuisances = @nuisances()
   was_on_floor = not @bear.covers(@vole)
   @bear.pass_turn(nuisances)
@@ -139,6 +150,25 @@ fn Game.walk(edit self, direction: Direction) {
   if @is_door_blocked() and (next == den.nest or @vole == den.nest) { fail Refusal.door_blocked }
   @vole = next
   if next == den.nest { @seeds.empty_cheeks() }
+  if @bear.covers(next) { @itch(next, footstep_itch) }
+}
+
+// From inside the nest, she can reach whatever is lying on the doorstep.
+fn Game.tickle(edit self) {
+  cell = if @vole == den.nest { den.doorstep } else { @vole }
+  part = @bear.posture.part_at(cell) else fail Refusal.nothing_to_tickle
+  if comfort.sensitivity(part, :tickle) == 0 { fail Refusal.not_ticklish }
+  @itch(cell, tickle_itch)
+}
+
+// Itches on one cell don't add up, so there's a limit to what tickling can do without moss.
+fn Game.itch(edit self, cell: Cell, strength: comfort.Strength) {
+  if @itches.first_where(itch => itch.cell == cell) is some(had) and had.strength >= strength {
+    return
+  }
+
+  @itches.retain(itch => itch.cell != cell)
+  @itches.push(Nuisance { kind: :tickle, cell, strength })
 }
 
 fn Game.dig(edit self, cache: Cache) {

@@ -129,3 +129,34 @@ test "spring ends the game" {
   expect game.outcome() == :spring
   expect game.play(:wait) fails :game_over
 }
+
+test "tickling his nose makes him move, and the itch fades" {
+  var game = Game { ..Game.new(1), vole: Cell { column: 6, row: 10 } }
+  game.play(:tickle)
+  game.wait_for(5)
+  expect game.bear.posture.part_at(Cell { column: 6, row: 10 }) != :nose
+  game.wait_for(7)
+  expect game.itches.is_empty()
+}
+
+test "footsteps itch a little, and itches on one cell don't add up" {
+  var game = Game { ..Game.new(1), vole: Cell { column: 14, row: 8 } }
+  game.play(:walk(:east))
+  expect game.itches == [Nuisance { kind: :tickle, cell: game.vole, strength: 2 }]
+  for _ in 0..2 { game.play(:tickle) }
+  expect game.itches == [Nuisance { kind: :tickle, cell: game.vole, strength: 12 }]
+}
+
+test "she can't tickle the floor or his back" {
+  var game = Game.new(1)
+  expect game.play(:tickle) fails :nothing_to_tickle
+  game.vole = Cell { column: 14, row: 5 }
+  expect game.play(:tickle) fails :not_ticklish
+}
+
+test "shut in the nest, she can tickle the paw that's on the doorstep" {
+  var game = Game { ..Game.new(1), bear: Bear.new(posture.Posture { pose: :paws_south, down: 1 }) }
+  expect game.is_door_blocked()
+  game.play(:tickle)
+  expect game.itches.map(itch => itch.cell) == [den.doorstep]
+}

@@ -21,7 +21,7 @@ pub fn show(edit app: App) {
 
   messages(app)
   ui.spacer()
-  ui.label("arrows move  space dig, moss  . wait  q quit", style: Style { dim: true })
+  ui.label("arrows move  space dig, moss  t tickle  . wait  q quit", style: Style { dim: true })
 
   ui.on_event(event => {
     :key(key, :plain) = event else return false
@@ -57,6 +57,7 @@ table action_for(key: Key) -> Action? {
   :down or :char('j') or :char('s')  => :walk(:south)
   :left or :char('h') or :char('a')  => :walk(:west)
   :char(' ') or :enter               => :work
+  :char('t')                         => :tickle
   :char('.')                         => :wait
   else                               => none
 }
