@@ -8,7 +8,8 @@ pub const max_belly = 280
 pub const fatal_bruises = 3
 
 const seed_worth = 40
-const hunger_per_turn = 3
+const hunger_awake = 3
+const hunger_asleep = 1
 
 pub type Warmth = Int where 0 <= it <= max_warmth
 pub type Belly = Int where 0 <= it <= max_belly
@@ -22,7 +23,9 @@ pub fn Body.is_starving(self) -> Bool { @belly * 3 < max_belly }
 
 pub fn Body.warm_by(edit self, change: Int) { @warmth = (@warmth + change).clamp(0, max_warmth) }
 
-pub fn Body.grow_hungry(edit self) { @belly = max(@belly - hunger_per_turn, 0) }
+pub fn Body.grow_hungry(edit self, is_asleep: Bool) {
+  @belly = max(@belly - (if is_asleep { hunger_asleep } else { hunger_awake }), 0)
+}
 
 pub fn Body.has_room_for_seed(self) -> Bool { @belly + seed_worth <= max_belly }
 

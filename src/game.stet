@@ -9,7 +9,7 @@ import ./seeds { Cache, Seeds }
 import ./weather { Weather, Winter }
 
 // `work` digs at a cache, or moves the moss at a crack.
-pub type Action = walk(Direction) | work | tickle | wait
+pub type Action = walk(Direction) | work | tickle | wait | sleep
 
 // Why an action can't be taken. A refused action doesn't use up a turn.
 pub type Refusal =
@@ -23,6 +23,7 @@ pub type Refusal =
   | cheeks_full
   | nothing_to_tickle
   | not_ticklish
+  | not_in_nest
   | game_over
 
 pub type Outcome = spring | frozen | starved | squashed
@@ -103,12 +104,13 @@ pub fn Game.play(edit self, action: Action) {
     :work => if seeds.cache_at(@vole) is some(cache) { @dig(cache) } else { @move_moss() }
     :tickle => @tickle()
     :wait => {}
+    :sleep => if @vole != den.nest { fail Refusal.not_in_nest }
   }
 
-  @pass_turn()
+  @pass_turn(is_asleep: action is :sleep)
 }
 
-fn Game.pass_turn(edit self) {
+fn Game.pass_turn(edit self, is_asleep: Bool) {
   require @body.bruises < body.fatal_bruises
 
   @turn += 1
@@ -122,7 +124,7 @@ fn Game.pass_turn(edit self) {
   // If he comes down on her, she wriggles out on top of him.
   if was_on_floor and @bear.covers(@vole) { @body.bruises += 1 }
   @body.warm_by(body.warming(@vole, @bear.posture, nuisances))
-  @body.grow_hungry()
+  @body.grow_hungry(is_asleep)
   if @body.has_room_for_seed() { @nibble() }
 }
 

@@ -7,6 +7,8 @@ import ./map
 import ./panel
 import ./words
 
+const sleeping_turn = 40ms
+
 // This runs again after every key or timer, so change the state only inside a handler.
 pub fn show(edit app: App) {
   ui.row(gap: 3, () => {
@@ -21,12 +23,15 @@ pub fn show(edit app: App) {
 
   messages(app)
   ui.spacer()
-  ui.label("arrows move  space dig, moss  t tickle  . wait  q quit", style: Style { dim: true })
+  ui.label("arrows move  space dig, moss  t tickle  z sleep  . wait  q quit", style: Style {
+    dim: true,
+  })
 
+  if app.is_asleep and ui.every("sleep", sleeping_turn) { app.act(:sleep) }
   ui.on_event(event => {
     :key(key, :plain) = event else return false
     action = action_for(key) else return false
-    app.act(action)
+    if app.is_asleep and action is not :sleep { app.wake() } else { app.act(action) }
     true
   })
 
@@ -40,6 +45,12 @@ fn messages(app: App) {
       color: if outcome is :spring { :green } else { :red },
     })
 
+    return
+  }
+
+  if app.is_asleep {
+    ui.label("Z{"z".repeat(app.game.turn / 5 % 4)}", style: Style { color: :cyan })
+    ui.label("Press space to wake up.", style: Style { color: :yellow })
     return
   }
 
@@ -58,6 +69,7 @@ table action_for(key: Key) -> Action? {
   :left or :char('h') or :char('a')  => :walk(:west)
   :char(' ') or :enter               => :work
   :char('t')                         => :tickle
+  :char('z')                         => :sleep
   :char('.')                         => :wait
   else                               => none
 }

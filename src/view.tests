@@ -1,13 +1,17 @@
 // A Session runs the view with no terminal.
 
+import ./den
 import ./game { Game }
+
+fn render(edit session: ui.Session, edit app: App) -> Text {
+  session.render((edit provider) => with ui.View = edit provider { show(edit app) }).text()
+}
 
 // Types these keys, and returns the text on the screen.
 fn type_keys(edit app: App, keys: Str) -> Text {
   var session = ui.Session.new((80, 24))
   session.send_keys(keys)
-  frame = session.render((edit provider) => with ui.View = edit provider { show(edit app) })
-  frame.text()
+  render(edit session, edit app)
 }
 
 fn screen_after(keys: Str) -> Text {
@@ -50,4 +54,25 @@ test "she's told of the moss, the countdown and the seeds that he leaves" {
 test "she's warned before she starves, and told when she has" {
   expect screen_after("k".repeat(8) + ".".repeat(60)).contains("You're starving")
   expect screen_after("k".repeat(8) + ".".repeat(100)).contains("You starved in week 1")
+}
+
+test "she sleeps on by the clock, until a key wakes her without taking a turn" {
+  var app = App.new(1), session = ui.Session.new((80, 24))
+  session.send_keys("z")
+  _ = render(edit session, edit app)
+  for _ in 0..9 {
+    session.advance(sleeping_turn)
+    _ = render(edit session, edit app)
+  }
+
+  expect app.game.turn == 10 and app.game.body.belly == 270
+  session.send_keys("k")
+  expect render(edit session, edit app).contains("You wake up.")
+  session.advance(1s)
+  _ = render(edit session, edit app)
+  expect app.game.turn == 10 and app.game.vole == den.nest
+}
+
+test "she can only sleep in the nest" {
+  expect screen_after("kz").contains("only sleep in your nest")
 }

@@ -5,6 +5,7 @@ import ./den
 import ./game { Game, Outcome, Refusal }
 import ./posture { Part, Pose }
 import ./seeds
+import ./sleep { Alarm }
 import ./weather
 
 pub table refusal(reason: Refusal) -> Str {
@@ -18,7 +19,17 @@ pub table refusal(reason: Refusal) -> Str {
   :cheeks_full       => "Your cheeks are full. Take the seeds home to your nest."
   :nothing_to_tickle => "Climb onto him first."
   :not_ticklish      => "The fur on his back is too thick. Try a paw, an ear or his nose."
+  :not_in_nest       => "You can only sleep in your nest."
   :game_over         => "This winter is over."
+}
+
+pub table waking(alarm: Alarm) -> Str {
+  :game_over => ""
+  :door      => "A rumble at the door wakes you."
+  :cold      => "You wake up shivering."
+  :last_seed => "You wake, and eat the last seed in the nest."
+  :hunger    => "Hunger wakes you."
+  :new_week  => "You wake to a new week."
 }
 
 pub fn calendar(game: Game) -> Text {
@@ -109,6 +120,14 @@ pub fn warning(game: Game) -> Text? {
 
 // Says what she can do where she's standing.
 pub fn hint(game: Game) -> Str {
+  if game.vole == den.nest {
+    return if game.is_door_blocked() {
+      "You're shut in. Press t to tickle him, or z to sleep until the weather turns."
+    } else {
+      "Press z to sleep, which makes your seeds last three times as long."
+    }
+  }
+
   if seeds.cache_at(game.vole) is some(cache) and game.seeds.left_in(cache) > 0 {
     return if game.bear.covers(cache.cell) {
       "There are seeds under him here."

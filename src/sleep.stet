@@ -1,0 +1,21 @@
+// What wakes the vole while she sleeps in the nest.
+import ./den
+import ./game { Game }
+import ./weather
+
+pub type Alarm = game_over | door | cold | last_seed | hunger | new_week
+
+// Returns what wakes her after a turn of sleep, if anything does.
+pub fn alarm(before: Game, after: Game) -> Alarm? {
+  // She doesn't sleep on toward being frozen, starved or shut in.
+  claim if result is none {
+    after.body.warmth > 30 and after.body.belly > 90 and not after.bear.threatens(den.doorstep)
+  }
+
+  if after.outcome() is not none { return :game_over }
+  if after.bear.threatens(den.doorstep) { return :door }
+  if after.body.is_cold() { return :cold }
+  if after.seeds.pantry == 0 and before.seeds.pantry > 0 { return :last_seed }
+  if after.body.is_starving() { return :hunger }
+  if weather.week_of(after.turn) != weather.week_of(before.turn) { :new_week } else { none }
+}
