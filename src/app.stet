@@ -3,16 +3,18 @@ import ./game { Action, Game }
 import ./words
 import ./sleep
 
+pub type Mode = reading_help | awake | asleep
+
 pub type App {
   pub readonly game: Game,
   pub readonly message: Text = "",
-  pub readonly is_asleep: Bool = false,
+  pub mode: Mode = :reading_help,
 }
 
 pub fn App.new(seed: u32) -> App { App { game: Game.new(seed) } }
 
 pub fn App.act(edit self, action: Action) {
-  @is_asleep = false
+  @mode = :awake
   before = @game
   @game.play(action) catch refusal {
     @message = words.refusal(refusal)
@@ -23,8 +25,8 @@ pub fn App.act(edit self, action: Action) {
   if action is not :sleep { return }
   match sleep.alarm(before, @game) {
     some(alarm) => @message = "{words.waking(alarm)} {@message}"
-    none => @is_asleep = true
+    none => @mode = :asleep
   }
 }
 
-pub fn App.wake(edit self) { (@is_asleep, @message) = (false, "You wake up.") }
+pub fn App.wake(edit self) { (@mode, @message) = (:awake, "You wake up.") }

@@ -1,6 +1,5 @@
-// The picture of the den. Whatever matters has a glyph of its own, so it can be played with no
-// color.
-import extra/tui { Color, Frame, Style }
+// The picture of the den. Markers have glyphs of their own, and don't rely on color alone.
+import extra/tui { Color, Frame, Run, Style }
 import ./den { Cell }
 import ./comfort { Nuisance }
 import ./cracks { Crack }
@@ -15,12 +14,32 @@ pub const height = den.rows
 
 data Tile { glyph: Text, color: Color, background: Color }
 
+fn Tile.style(self) -> Style { Style { color: @color, background: @background } }
+
+// The tiles that the help page explains.
+pub table Symbol | glyph: Str | color: Color  | background: Color {
+  vole           | "~@"       | palette.ink   | palette.vole
+  nest           | "()"       | palette.ink   | palette.muzzle
+  cache          | "12"       | palette.ink   | palette.straw
+  covered_cache  | "12"       | palette.straw | palette.earth
+  moss           | "%%"       | palette.ink   | palette.moss
+  wall_crack     | "><"       | palette.ink   | palette.frost
+  roof_crack     | "\\/"      | palette.vole  | palette.water
+  threatened     | "!!"       | palette.vole  | palette.danger
+  leaving        | "//"       | palette.ink   | palette.fur
+}
+
+fn Symbol.tile(self) -> Tile {
+  Tile { glyph: @glyph, color: @color, background: @background }
+}
+
+pub fn sample(symbol: Symbol) -> Run { Run { text: symbol.glyph, style: symbol.tile().style() } }
+
 pub fn draw(edit frame: Frame, game: Game) {
   nuisances = game.nuisances()
   for cell in den.cells {
     tile = tile_at(game, cell, nuisances)
-    style = Style { color: tile.color, background: tile.background }
-    frame.put(cell.column * 2, cell.row, tile.glyph, style)
+    frame.put(cell.column * 2, cell.row, tile.glyph, tile.style())
   }
 }
 
@@ -30,9 +49,7 @@ fn tile_at(game: Game, cell: Cell, nuisances: [Nuisance]) -> Tile {
     return cache_tile(game, cache)
   }
 
-  if game.bear.threatens(cell) {
-    return Tile { glyph: "!!", color: palette.vole, background: palette.danger }
-  }
+  if game.bear.threatens(cell) { return Symbol.threatened.tile() }
 
   if Crack.all.first_where(crack => crack.cell == cell) is some(crack) {
     return crack_tile(game, crack)
@@ -41,7 +58,7 @@ fn tile_at(game: Game, cell: Cell, nuisances: [Nuisance]) -> Tile {
   part = game.bear.posture.part_at(cell)
   under = if part is some(found) { bear_tile(found) } else { ground_tile(cell) }
   if part is not none and game.bear.stir is some(stir) and not stir.to.covers(cell) {
-    return Tile { ..under, glyph: "//", color: palette.ink }
+    return Tile { ..Symbol.leaving.tile(), background: under.background }
   }
 
   // His face and the doorstep are landmarks, so nothing blows over them.
@@ -54,34 +71,24 @@ fn nuisance_glyph(nuisance: Nuisance) -> Str {
   match nuisance.kind {
     :draft => if nuisance.strength > 4 { "≈≈" } else if nuisance.strength > 2 { "~~" } else { "~ " }
     :drip => "',"
-    :tickle => "**"
+    :tickle => if nuisance.strength > 2 { "**" } else { "''" }
   }
 }
 
 // She remembers how many seeds are in each cache, even when he's lying on it.
 fn cache_tile(game: Game, cache: Cache) -> Tile {
   glyph = game.seeds.left_in(cache).zero_pad(2)
-  if game.bear.covers(cache.cell) {
-    return Tile { glyph, color: palette.straw, background: palette.dark_fur }
-  }
-
   if game.bear.threatens(cache.cell) {
-    return Tile { glyph, color: palette.straw, background: palette.danger }
+    return Tile { ..Symbol.cache.tile(), glyph: Symbol.threatened.glyph, color: palette.danger }
   }
 
-  Tile { glyph, color: palette.ink, background: palette.straw }
+  symbol: Symbol = if game.bear.covers(cache.cell) { :covered_cache } else { :cache }
+  Tile { ..symbol.tile(), glyph }
 }
 
 fn crack_tile(game: Game, crack: Crack) -> Tile {
-  if game.moss.plugs_up(crack) {
-    return Tile { glyph: "%%", color: palette.ink, background: palette.moss }
-  }
-
-  if crack.wall is none {
-    return Tile { glyph: "\\/", color: palette.vole, background: palette.water }
-  }
-
-  Tile { glyph: "><", color: palette.ink, background: palette.frost }
+  if game.moss.plugs_up(crack) { return Symbol.moss.tile() }
+  if crack.wall is none { Symbol.roof_crack.tile() } else { Symbol.wall_crack.tile() }
 }
 
 table bear_tile(part: Part) -> Tile {
@@ -98,18 +105,16 @@ table bear_tile(part: Part) -> Tile {
 }
 
 fn vole_tile(game: Game) -> Tile {
-  glyph = if game.moss.is_carried { "@%" } else { "~@" }
-  color = if game.bear.threatens(game.vole) { palette.danger } else { palette.ink }
-  Tile { glyph, color, background: palette.vole }
+  tile = Symbol.vole.tile()
+  if game.bear.threatens(game.vole) { return Tile { ..tile, glyph: "@!", color: palette.danger } }
+  if game.moss.is_carried { Tile { ..tile, glyph: "@%" } } else { tile }
 }
 
 fn ground_tile(cell: Cell) -> Tile {
-  if cell == den.nest {
-    return Tile { glyph: "()", color: palette.ink, background: palette.straw }
-  }
+  if cell == den.nest { return Symbol.nest.tile() }
 
   if cell == den.doorstep {
-    return Tile { glyph: "==", color: palette.straw, background: palette.floor }
+    return Tile { glyph: "==", color: palette.muzzle, background: palette.floor }
   }
 
   if den.is_floor(cell) {

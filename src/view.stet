@@ -3,14 +3,27 @@ import extra/term_ui as ui
 import extra/tui { Key, Style }
 import ./app { App }
 import ./game { Action }
+import ./help
 import ./map
 import ./panel
 import ./words
 
 const sleeping_turn = 40ms
 
+const prompt = Style { color: :yellow }
+
 // This runs again after every key or timer, so change the state only inside a handler.
 pub fn show(edit app: App) {
+  if app.mode is :reading_help { help.show() } else { show_game(app) }
+  if app.mode is :asleep and ui.every("sleep", sleeping_turn) { app.act(:sleep) }
+  ui.on_event(event => {
+    :key(key, :plain) = event else return false
+    press(edit app, key)
+    true
+  })
+}
+
+fn show_game(app: App) {
   ui.row(gap: 3, () => {
     ui.label("Wintering with a Bear", style: Style { bold: true })
     ui.label(words.calendar(app.game))
@@ -23,43 +36,37 @@ pub fn show(edit app: App) {
 
   messages(app)
   ui.spacer()
-  ui.label("arrows move  space dig, moss  t tickle  z sleep  . wait  q quit", style: Style {
+  ui.label("arrows walk  space dig/moss  t tickle  z sleep  . wait  ? help  q quit", style: Style {
     dim: true,
   })
-
-  if app.is_asleep and ui.every("sleep", sleeping_turn) { app.act(:sleep) }
-  ui.on_event(event => {
-    :key(key, :plain) = event else return false
-    action = action_for(key) else return false
-    if app.is_asleep and action is not :sleep { app.wake() } else { app.act(action) }
-    true
-  })
-
-  if ui.is_pressed(:char('q')) { ui.quit() }
 }
 
 fn messages(app: App) {
   if app.game.outcome() is some(outcome) {
-    ui.text(words.ending(app.game, outcome), style: Style {
-      bold: true,
-      color: if outcome is :spring { :green } else { :red },
-    })
-
-    return
-  }
-
-  if app.is_asleep {
+    color: tui.Color = if outcome is :spring { :green } else { :red }
+    ui.text(words.ending(app.game, outcome), style: Style { bold: true, color })
+  } else if app.mode is :asleep {
     ui.label("Z{"z".repeat(app.game.turn / 5 % 4)}", style: Style { color: :cyan })
-    ui.label("Press space to wake up.", style: Style { color: :yellow })
-    return
-  }
+    ui.label("Press space to wake up.", style: prompt)
+  } else {
+    ui.text(app.message)
+    if words.warning(app.game) is some(warning) {
+      ui.label(warning, style: Style { color: :red, bold: true })
+    }
 
-  ui.text(app.message)
-  if words.warning(app.game) is some(warning) {
-    ui.label(warning, style: Style { color: :red, bold: true })
+    ui.label(words.hint(app.game), style: prompt)
   }
+}
 
-  ui.label(words.hint(app.game), style: Style { color: :yellow })
+fn press(edit app: App, key: Key) {
+  match (app.mode, key) {
+    (_, :char('q')) => ui.quit()
+    (:reading_help, _) => app.mode = :awake
+    (_, :char('?')) => app.mode = :reading_help
+    (:asleep, :char('z')) => {}
+    (:asleep, _) => app.wake()
+    (:awake, _) => if action_for(key) is some(action) { app.act(action) }
+  }
 }
 
 table action_for(key: Key) -> Action? {

@@ -16,7 +16,7 @@ fn type_keys(edit app: App, keys: Str) -> Text {
 
 fn screen_after(keys: Str) -> Text {
   var app = App.new(1)
-  type_keys(edit app, keys)
+  type_keys(edit app, " " + keys)
 }
 
 test "arrows, hjkl and wasd all walk" {
@@ -58,7 +58,7 @@ test "she's warned before she starves, and told when she has" {
 
 test "she sleeps on by the clock, until a key wakes her without taking a turn" {
   var app = App.new(1), session = ui.Session.new((80, 24))
-  session.send_keys("z")
+  session.send_keys(" z")
   _ = render(edit session, edit app)
   for _ in 0..9 {
     session.advance(sleeping_turn)
@@ -75,4 +75,12 @@ test "she sleeps on by the clock, until a key wakes her without taking a turn" {
 
 test "she can only sleep in the nest" {
   expect screen_after("kz").contains("only sleep in your nest")
+}
+
+test "the help comes first, fits the screen, and comes back without taking a turn" {
+  var app = App.new(1)
+  page = type_keys(edit app, "")
+  expect page.contains("Press space to go on.") and not page.contains("…")
+  expect type_keys(edit app, " k?") == page
+  expect type_keys(edit app, "k").contains("Week 1") and app.game.turn == 1
 }

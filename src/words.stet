@@ -130,7 +130,7 @@ pub fn hint(game: Game) -> Str {
 
   if seeds.cache_at(game.vole) is some(cache) and game.seeds.left_in(cache) > 0 {
     return if game.bear.covers(cache.cell) {
-      "There are seeds under him here."
+      "Coax him off these seeds with a draft or a drip."
     } else {
       "Space digs up a seed."
     }
