@@ -3,15 +3,20 @@ import ./game { Action, Game }
 import ./words
 import ./sleep
 
-pub type Mode = reading_help | awake | asleep
+pub type Mode = reading_help | awake | asleep | confirming_quit
 
 pub type App {
+  pub readonly winter_number: u32,
   pub readonly game: Game,
   pub readonly message: Text = "",
   pub mode: Mode = :reading_help,
 }
 
-pub fn App.new(seed: u32) -> App { App { game: Game.new(seed) } }
+pub fn App.new(winter_number: u32) -> App { App { winter_number, game: Game.new(winter_number) } }
+
+pub fn App.start_over(edit self, winter_number: u32) {
+  self = App { ..App.new(winter_number), mode: :awake }
+}
 
 pub fn App.act(edit self, action: Action) {
   @mode = :awake

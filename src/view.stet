@@ -8,12 +8,26 @@ import ./map
 import ./panel
 import ./words
 
+const columns_needed = 80
+const rows_needed = 24
 const sleeping_turn = 40ms
 
 const prompt = Style { color: :yellow }
 
 // This runs again after every key or timer, so change the state only inside a handler.
 pub fn show(edit app: App) {
+  ui.with_size((columns, rows) => {
+    if columns >= columns_needed and rows >= rows_needed { return run(edit app) }
+
+    // The game stands still while part of it would be hidden, so that no warning is missed.
+    ui.text(
+      "The bear needs {columns_needed} columns and {rows_needed} rows. Enlarge the terminal, or press q to quit."
+    )
+    if ui.is_pressed(:char('q')) { ui.quit() }
+  })
+}
+
+fn run(edit app: App) {
   if app.mode is :reading_help { help.show() } else { show_game(app) }
   if app.mode is :asleep and ui.every("sleep", sleeping_turn) { app.act(:sleep) }
   ui.on_event(event => {
@@ -25,7 +39,7 @@ pub fn show(edit app: App) {
 
 fn show_game(app: App) {
   ui.row(gap: 3, () => {
-    ui.label("Wintering with a Bear", style: Style { bold: true })
+    ui.label("Winter {app.winter_number}", style: Style { bold: true })
     ui.label(words.calendar(app.game))
   })
 
@@ -45,6 +59,9 @@ fn messages(app: App) {
   if app.game.outcome() is some(outcome) {
     color: tui.Color = if outcome is :spring { :green } else { :red }
     ui.text(words.ending(app.game, outcome), style: Style { bold: true, color })
+    ui.label("Press n for the next winter, or r to try this one again.", style: prompt)
+  } else if app.mode is :confirming_quit {
+    ui.label("This winter won't be saved. Press q again to quit, or space to stay.", style: prompt)
   } else if app.mode is :asleep {
     ui.label("Z{"z".repeat(app.game.turn / 5 % 4)}", style: Style { color: :cyan })
     ui.label("Press space to wake up.", style: prompt)
@@ -59,12 +76,21 @@ fn messages(app: App) {
 }
 
 fn press(edit app: App, key: Key) {
+  is_over = app.game.outcome() is not none
   match (app.mode, key) {
-    (_, :char('q')) => ui.quit()
-    (:reading_help, _) => app.mode = :awake
+    (:confirming_quit, :char('q')) => ui.quit()
+    // q is next to w and a, so one slip shouldn't end a winter that's under way.
+    (_, :char('q')) => if is_over or app.game.turn == 0 {
+      ui.quit()
+    } else {
+      app.mode = :confirming_quit
+    }
+    (:reading_help | :confirming_quit, _) => app.mode = :awake
     (_, :char('?')) => app.mode = :reading_help
     (:asleep, :char('z')) => {}
     (:asleep, _) => app.wake()
+    (:awake, :char('n')) if is_over => app.start_over(app.winter_number +% 1)
+    (:awake, :char('r')) if is_over => app.start_over(app.winter_number)
     (:awake, _) => if action_for(key) is some(action) { app.act(action) }
   }
 }

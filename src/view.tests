@@ -84,3 +84,36 @@ test "the help comes first, fits the screen, and comes back without taking a tur
   expect type_keys(edit app, " k?") == page
   expect type_keys(edit app, "k").contains("Week 1") and app.game.turn == 1
 }
+
+fn quits(keys: Str) -> Bool {
+  var app = App.new(1), session = ui.Session.new((80, 24))
+  session.send_keys(keys)
+  _ = render(edit session, edit app)
+  session.has_quit()
+}
+
+test quits {
+  "q"     => true
+  " kq"   => false
+  " kqq"  => true
+  " kq q" => false
+}
+
+test "another winter can be started only when this one is over" {
+  var app = App.new(7)
+  _ = type_keys(edit app, " knr")
+  expect app.winter_number == 7 and app.game.turn == 1
+  _ = type_keys(edit app, ".".repeat(100) + "r")
+  expect app.winter_number == 7 and app.game.turn == 0
+  _ = type_keys(edit app, "k" + ".".repeat(100) + "n")
+  expect app.winter_number == 8 and app.game.turn == 0
+}
+
+test "a screen that's too small stops the game" {
+  columns = each(0, 1, 79, 80, 200)
+  rows = each(0, 1, 23, 24, 60)
+  var app = App.new(1), session = ui.Session.new((columns, rows))
+  session.send_keys(" k")
+  _ = render(edit session, edit app)
+  expect app.game.turn == if columns >= 80 and rows >= 24 { 1 } else { 0 }
+}
