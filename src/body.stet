@@ -4,10 +4,10 @@ import ./den { Cell }
 import ./posture { Posture }
 
 pub const max_warmth = 100
-pub const max_belly = 280
+pub const max_belly = 300
 pub const fatal_bruises = 3
 
-const seed_worth = 40
+const seed_worth = 45
 const hunger_awake = 3
 const hunger_asleep = 1
 

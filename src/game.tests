@@ -112,15 +112,15 @@ test "she freezes far from him, and starves on top of him" {
   var far = Game { ..Game.new(1), vole: Cell { column: 14, row: 1 } }
   expect far.wait_for_end() == :frozen and far.turn == 20
   var near = Game { ..Game.new(1), vole: Cell { column: 14, row: 8 } }
-  expect near.wait_for_end() == :starved and near.turn == 94 and near.seeds.pantry == 4
+  expect near.wait_for_end() == :starved and near.turn == 100 and near.seeds.pantry == 4
 }
 
 test "she eats from the pantry as soon as she has room" {
   var game = Game.new(1)
-  game.wait_for(13)
+  game.wait_for(14)
   expect game.seeds.pantry == 4
   game.play(:wait)
-  expect game.seeds.pantry == 3 and game.body.belly == 278
+  expect game.seeds.pantry == 3 and game.body.belly == 300
 }
 
 test "spring ends the game" {

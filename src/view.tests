@@ -53,7 +53,7 @@ test "she's told of the moss, the countdown and the seeds that he leaves" {
 
 test "she's warned before she starves, and told when she has" {
   expect screen_after("k".repeat(8) + ".".repeat(60)).contains("You're starving")
-  expect screen_after("k".repeat(8) + ".".repeat(100)).contains("You starved in week 1")
+  expect screen_after("k".repeat(8) + ".".repeat(100)).contains("You starved in week 2")
 }
 
 test "she sleeps on by the clock, until a key wakes her without taking a turn" {
@@ -65,7 +65,7 @@ test "she sleeps on by the clock, until a key wakes her without taking a turn" {
     _ = render(edit session, edit app)
   }
 
-  expect app.game.turn == 10 and app.game.body.belly == 270
+  expect app.game.turn == 10 and app.game.body.belly == 290
   session.send_keys("k")
   expect render(edit session, edit app).contains("You wake up.")
   session.advance(1s)
