@@ -75,6 +75,7 @@ pub fn Game.outcome(self) -> Outcome? {
 // Takes the vole's action, and then lets one turn pass.
 pub fn Game.play(edit self, action: Action) {
   claim if fails { identical(self, old self) }
+  claim if action is :wait { succeeds == ((old self).outcome() is none) }
 
   // A cache only changes when she digs a seed out of it, which she can't do through the bear.
   claim every cache: Cache {
