@@ -39,8 +39,9 @@ test "a stir marks the floor that he'll cover, and the cells that he'll leave" {
 test "the caches show their numbers through the bear" { expect screen_after("").count("12") == 4 }
 
 test "the top line gives the week and the forecast" {
-  expect screen_after("..")
-    .contains("Week 1 of 10: still air, {Game.new(1).winter.on_turn(100).title} in 98")
+  expect screen_after("..").contains(
+    "Week 1 of 10: still air   Forecast: {Game.new(1).winter.on_turn(100).title} in 98 turns"
+  )
 }
 
 test "she's told of the moss, the countdown and the seeds that he leaves" {

@@ -42,7 +42,7 @@ pub fn calendar(game: Game) -> Text {
     game.winter.on_turn(game.turn + turns_left).title
   }
 
-  "Week {week} of {weather.weeks}: {game.weather().title}, {next} in {turns_left}"
+  "Week {week} of {weather.weeks}: {game.weather().title}   Forecast: {next} in {turns_left.with_noun("turn", "turns")}"
 }
 
 pub table pose(lying: Pose) -> Str {
@@ -120,14 +120,7 @@ pub fn warning(game: Game) -> Text? {
 
 // Says what she can do where she's standing.
 pub fn hint(game: Game) -> Str {
-  if game.vole == den.nest {
-    return if game.is_door_blocked() {
-      "You're shut in. Press t to tickle him, or z to sleep until the weather turns."
-    } else {
-      "Press z to sleep, which makes your seeds last three times as long."
-    }
-  }
-
+  if game.vole == den.nest { return nest_hint(game) }
   if seeds.cache_at(game.vole) is some(cache) and game.seeds.left_in(cache) > 0 {
     return if game.bear.covers(cache.cell) {
       "Coax him off these seeds with a draft or a drip."
@@ -143,6 +136,16 @@ pub fn hint(game: Game) -> Str {
   } else {
     "Space pulls the moss out of this crack."
   }
+}
+
+fn nest_hint(game: Game) -> Str {
+  if game.is_door_blocked() {
+    return "You're shut in. Press t to tickle him, or z to sleep until the weather turns."
+  }
+
+  if game.bear.threatens(den.doorstep) { return "Get out now, or you may be shut in for weeks." }
+  if game.body.is_cold() or game.seeds.pantry == 0 { return "" }
+  "Press z to sleep, which makes your seeds last three times as long."
 }
 
 pub fn ending(game: Game, outcome: Outcome) -> Text {
