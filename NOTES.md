@@ -12,4 +12,18 @@
 4. Buried seeds stay in place, in the same numbers, until they're uncovered. No seed or tuft of moss ever appears or vanishes.
 5. Only the bear warms me.
 6. I can't get into or out of the nest while he lies on its doorstep.
-7. Moving moss can always coax him off any cache, and off the doorstep.
+7. So long as I'm not shut in the nest, moving moss can always coax him off any cache, and off the doorstep.
+
+## Other rules
+- A week is 100 turns. The first is still and the last a thaw. A wind lengthens the drafts from its own wall, and a thaw doubles the drips.
+- Neighboring postures are a shuffle of two cells, a roll between his side and his back or a curl, and turning around while curled. Ties go to shuffles (north, east, south, west), then rolls, then turning.
+- He dislikes lying away from the middle of the den, and being curled, so he drifts back when left in peace. His nose and ears mind nuisances most, and his back least.
+- Riding on him is always safe. If he comes down on her, she loses one of three lives and ends up on top of him.
+- There are eight cracks, and she carries one tuft at a time. The two in the roof can be reached only from on top of him.
+- Her footsteps tickle him a little, except on his back. An itch stays on its cell and fades, and itches on one cell don't add up.
+- Her cheeks hold six seeds, and are emptied when she enters the nest. She eats by herself whenever she has room, from her cheeks or, in the nest, from its store.
+- A seed lasts 15 turns awake or 45 asleep, and a full belly 100 turns awake.
+- Drafts and drips chill her. The nest only slows the cold, so she stays warm there only if he lies within three cells.
+- She's woken by cold, hunger, eating the nest's last seed, a new week, a stir that threatens the door, or a key.
+- Shut in the nest, she can tickle the part of him on the doorstep, unless that's his back. Otherwise she has to hope that the weather moves him.
+- A refused action takes no turn. Quitting a winter that's under way takes a second `q`. The game pauses while the terminal is too small.
