@@ -13,26 +13,39 @@ const rows_needed = 24
 const sleeping_turn = 40ms
 
 const prompt = Style { color: :yellow }
+const quit_question = "This winter won't be saved. Press q again to quit, or space to stay."
 
 // This runs again after every key or timer, so change the state only inside a handler.
 pub fn show(edit app: App) {
   ui.with_size((columns, rows) => {
-    if columns >= columns_needed and rows >= rows_needed { return run(edit app) }
-
-    // The game stands still while part of it would be hidden, so that no warning is missed.
-    ui.text(
-      "The bear needs {columns_needed} columns and {rows_needed} rows. Enlarge the terminal, or press q to quit."
-    )
-    if ui.is_pressed(:char('q')) { ui.quit() }
+    if columns >= columns_needed and rows >= rows_needed { run(edit app) } else { pause(edit app) }
   })
 }
 
 fn run(edit app: App) {
   if app.mode is :reading_help { help.show() } else { show_game(app) }
   if app.mode is :asleep and ui.every("sleep", sleeping_turn) { app.act(:sleep) }
+  on_key(key => press(edit app, key))
+}
+
+// The game stands still while part of it would be hidden, so that no warning is missed. Only the
+// keys for quitting work.
+fn pause(edit app: App) {
+  if app.mode is :confirming_quit {
+    ui.text(quit_question, style: prompt)
+  } else {
+    ui.text(
+      "The bear needs {columns_needed} columns and {rows_needed} rows. Enlarge the terminal, or press q to quit."
+    )
+  }
+
+  on_key(key => if key is :char('q') or app.mode is :confirming_quit { press(edit app, key) })
+}
+
+fn on_key(handle: fn(Key)) {
   ui.on_event(event => {
     :key(key, :plain) = event else return false
-    press(edit app, key)
+    handle(key)
     true
   })
 }
@@ -61,7 +74,7 @@ fn messages(app: App) {
     ui.text(words.ending(app.game, outcome), style: Style { bold: true, color })
     ui.label("Press n for the next winter, or r to try this one again.", style: prompt)
   } else if app.mode is :confirming_quit {
-    ui.label("This winter won't be saved. Press q again to quit, or space to stay.", style: prompt)
+    ui.label(quit_question, style: prompt)
   } else if app.mode is :asleep {
     ui.label("Z{"z".repeat(app.game.turn / 5 % 4)}", style: Style { color: :cyan })
     ui.label("Press space to wake up.", style: prompt)

@@ -86,18 +86,57 @@ test "the help comes first, fits the screen, and comes back without taking a tur
   expect type_keys(edit app, "k").contains("Week 1") and app.game.turn == 1
 }
 
-fn quits(keys: Str) -> Bool {
+// Types some keys, makes the terminal too small, and types some more.
+fn quits(keys: Str, keys_while_small: Str) -> Bool {
   var app = App.new(1), session = ui.Session.new((80, 24))
   session.send_keys(keys)
+  _ = render(edit session, edit app)
+  session.resize((40, 10))
+  session.send_keys(keys_while_small)
   _ = render(edit session, edit app)
   session.has_quit()
 }
 
 test quits {
-  "q"     => true
-  " kq"   => false
-  " kqq"  => true
-  " kq q" => false
+  "q", ""                    => true
+  " kq", ""                  => false
+  " kqq", ""                 => true
+  " kq q", ""                => false
+  " k?q", ""                 => false
+  " zq", ""                  => false
+  " k{".".repeat(100)}q", "" => true
+  "", "q"                    => true
+  " k", "q"                  => false
+  " k", "qq"                 => true
+  " k", "q q"                => false
+  " kq", "q"                 => true
+  " kq", " q"                => false
+  " k?", "q"                 => false
+  " z", "q"                  => false
+  " k{".".repeat(100)}", "q" => true
+}
+
+test "a screen that's too small asks before quitting, and she can stay" {
+  var app = App.new(1), session = ui.Session.new((40, 10))
+  app.act(:wait)
+  session.send_keys("q")
+  expect render(edit session, edit app).contains("This winter won't be saved.")
+  session.send_keys(" ")
+  expect render(edit session, edit app).contains("The bear needs 80 columns")
+  expect app.game.turn == 1 and not session.has_quit()
+}
+
+test "she doesn't sleep on while the screen is too small" {
+  var app = App.new(1), session = ui.Session.new((80, 24))
+  session.send_keys(" z")
+  _ = render(edit session, edit app)
+  session.resize((79, 24))
+  for _ in 0..5 {
+    _ = render(edit session, edit app)
+    session.advance(sleeping_turn)
+  }
+
+  expect app.game.turn == 1 and app.mode is :asleep
 }
 
 test "another winter can be started only when this one is over" {
