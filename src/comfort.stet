@@ -22,6 +22,15 @@ table sensitivities(part: Part) -> [u8; 3] {
 
 pub fn sensitivity(part: Part, kind: Kind) -> Int { sensitivities(part)[Int(kind)] }
 
+// His nose and ears mind each nuisance most, and his back least.
+claim every kind: Kind {
+  every part: Part {
+    sensitivity(:back, kind) <= sensitivity(part, kind)
+      and (part is :nose | :ear
+        or sensitivity(part, kind) < min(sensitivity(:nose, kind), sensitivity(:ear, kind)))
+  }
+}
+
 // Left in peace, he drifts back to the hollow in the middle of the den and stretches out.
 const ache_per_shuffle = 25
 
@@ -43,17 +52,28 @@ pub fn discomfort(lying: Posture, nuisances: [Nuisance]) -> Int {
 // Returns the posture that he'd move to, or none if he'd stay as he is.
 pub fn choose(from: Posture, nuisances: [Nuisance]) -> Posture? {
   // No neighbor that fits is more comfortable than where he ends up.
-  claim every other in from.neighbors() {
-    if other.fits() {
+  claim every other: Posture {
+    if posture.is_one_move(from, other) and other.fits() {
       discomfort(result else from, nuisances) <= discomfort(other, nuisances)
     }
   }
 
   // He only moves to a neighbor that fits, and that's a relief.
   claim if result is some(to) {
-    from.neighbors().has(to)
+    posture.is_one_move(from, to)
       and to.fits()
       and discomfort(to, nuisances) < discomfort(from, nuisances)
+  }
+
+  // Ties go to shuffles (north, east, south, west), then rolls, then turning.
+  claim if result is some(to) {
+    every other: Posture {
+      if posture.is_one_move(from, other)
+          and other.fits()
+          and discomfort(other, nuisances) == discomfort(to, nuisances) {
+        posture.tie_rank(from, to) <= posture.tie_rank(from, other)
+      }
+    }
   }
 
   var best: Posture? = none, least = discomfort(from, nuisances)

@@ -36,3 +36,12 @@ test "he passes over a more comfortable posture that doesn't fit" {
   to = choose(from, nuisances) else panic("he didn't move")
   expect to.fits() and discomfort(in_the_wall, nuisances) < discomfort(to, nuisances)
 }
+
+test "curled up, he turns around if only that relieves him" {
+  from = Posture { pose: :curled }
+  turned = Posture { ..from, faces_east: true }
+  nuisances = den.cells
+    .filter(cell => turned.part_at(cell) is none | some(:back))
+    .map(cell => Nuisance { kind: :tickle, cell, strength: 30 })
+  expect choose(from, nuisances) == turned
+}

@@ -48,6 +48,15 @@ pub const cells: List<Cell> =
 
 pub const walls: List<Cell> = cells.filter(cell => not is_floor(cell))
 
+pub proof fn walls_are_complete(cell: Cell) {
+  require 0 <= cell.column < columns and 0 <= cell.row < rows
+
+  claim is_floor(cell) or walls.has(cell)
+
+  prove cells[cell.row * columns + cell.column] == cell
+  prove walls == cells.filter(other => not is_floor(other))
+}
+
 test "the doorstep is the only way into the nest" {
   expect Direction.all.map(way => nest.toward(way)).filter(cell => is_open(cell)) == [doorstep]
 }

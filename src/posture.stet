@@ -105,16 +105,59 @@ pub fn Posture.part_at(self, cell: Cell) -> Part? {
 
 pub fn Posture.covers(self, cell: Cell) -> Bool { @part_at(cell) is not none }
 
-pub fn Posture.fits(self) -> Bool { den.walls.all(wall => not @covers(wall)) }
+pub fn Posture.fits(self) -> Bool {
+  claim result == every cell: Cell {
+    if @covers(cell) { den.is_floor(cell) }
+  }
+
+  prove every cell: Cell {
+    if @covers(cell) { den.is_floor(cell) or den.walls.has(cell) }
+  } by {
+    den.walls_are_complete(cell)
+  }
+
+  den.walls.all(wall => not @covers(wall))
+}
 
 // Returns the postures that are one move away, whether or not they fit. He can shuffle or roll, and
 // he can turn around only while he's curled up.
 pub fn Posture.neighbors(self) -> List<Posture> {
+  claim every other: Posture { result.has(other) == is_one_move(self, other) }
+  claim every later in 0..result.size {
+    every earlier in 0..later {
+      tie_rank(self, result[earlier]) <= tie_rank(self, result[later])
+    }
+  }
+
   var found = Direction.all.filter_map(direction => @shuffled(direction))
   for pose in rolls_from(@pose) { found.push(Posture { ..self, pose }) }
   if @pose is :curled { found.push(Posture { ..self, faces_east: not @faces_east }) }
   found
 }
+
+// A move is a shuffle, a roll onto or off his side, or a turn while he's curled, and never two of
+// those at once.
+pub spec fn is_one_move(from: Posture, to: Posture) -> Bool {
+  shuffles = (to.across - from.across).abs() + (to.down - from.down).abs()
+  if to.pose != from.pose {
+    shuffles == 0 and to.faces_east == from.faces_east and is_on_side(to) != is_on_side(from)
+  } else if to.faces_east != from.faces_east {
+    shuffles == 0 and from.pose is :curled
+  } else {
+    shuffles == 1
+  }
+}
+
+// Of two moves that are as good as each other, he takes the one with the lower rank.
+pub spec fn tie_rank(from: Posture, to: Posture) -> Int {
+  if to.down < from.down { return 0 }
+  if to.across > from.across { return 1 }
+  if to.down > from.down { return 2 }
+  if to.across < from.across { return 3 }
+  if to.pose != from.pose { 4 } else { 5 }
+}
+
+spec fn is_on_side(lying: Posture) -> Bool { lying.pose is :paws_south | :paws_north }
 
 fn Posture.shuffled(self, direction: Direction) -> Posture? {
   across = try Offset.of(@across + direction.across)

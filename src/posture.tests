@@ -46,3 +46,37 @@ test "from the hollow he can shuffle four ways or roll onto either side" {
     Posture { pose: :paws_north },
   ]
 }
+
+test "curled up, he can also turn around, which is listed last" {
+  faces_east = each(false, true)
+  curled = Posture { pose: :curled, faces_east, down: 1 }
+  expect curled.neighbors() == [
+    Posture { ..curled, down: 0 },
+    Posture { ..curled, across: 1 },
+    Posture { ..curled, across: -1 },
+    Posture { ..curled, pose: :paws_south },
+    Posture { ..curled, pose: :paws_north },
+    Posture { ..curled, faces_east: not faces_east },
+  ]
+}
+
+test "he can get from how he lay down to every posture that fits" {
+  var reached: List<Posture> = [first], at = 0
+  while at < reached.size {
+    for to in reached[at].neighbors().filter(to => to.fits()) { reached.push_unique(to) }
+    at += 1
+  }
+
+  posture = any_posture()
+  expect reached.has(posture) == posture.fits()
+}
+
+test "turning around mirrors him, and a shuffle moves all of him two cells" {
+  posture = any_posture()
+  middle = Posture { pose: posture.pose }
+  for cell in den.cells {
+    column = if posture.faces_east { den.columns - 1 - cell.column } else { cell.column }
+    moved = Cell { column: column + 2 * posture.across, row: cell.row + 2 * posture.down }
+    expect posture.part_at(moved) == middle.part_at(cell)
+  }
+}
