@@ -2,7 +2,7 @@
 import ./bear { Bear }
 import ./body { Body }
 import ./comfort { Nuisance }
-import ./cracks { Moss }
+import ./cracks { Crack, Moss }
 import ./den { Cell, Direction }
 import ./posture
 import ./seeds { Cache, Seeds }
@@ -44,6 +44,12 @@ pub type Game {
 }
   claim den.is_open(@vole)
 
+  // An itch is always a tickle, and no cell has two.
+  claim every itch in @itches { itch.kind is :tickle }
+  claim every later in 0..@itches.size {
+    every earlier in 0..later { @itches[earlier].cell != @itches[later].cell }
+  }
+
 pub fn Game.new(seed: u32) -> Game {
   Game {
     winter: Winter.new(seed),
@@ -61,7 +67,16 @@ pub fn Game.is_door_blocked(self) -> Bool { @bear.covers(den.doorstep) }
 pub fn Game.weather(self) -> Weather { @winter.on_turn(@turn) }
 
 pub fn Game.nuisances(self) -> List<Nuisance> {
+  claim result == @all_that_bothers()
+
   @moss.open_cracks().flat_map(crack => crack.nuisances(@weather())) + @itches
+}
+
+// What this week's weather sends through each crack that has no moss in it, and the itches.
+pub spec fn Game.all_that_bothers(self) -> [Nuisance] {
+  this_week = @winter.by_week[min(@turn / 100, 9)]
+  Crack.all.filter(crack => not @moss.plugs_up(crack)).flat_map(crack => crack.nuisances(this_week))
+    + @itches
 }
 
 // Returns how the winter ended, or none if it hasn't.
@@ -75,7 +90,18 @@ pub fn Game.outcome(self) -> Outcome? {
 // Takes the vole's action, and then lets one turn pass.
 pub fn Game.play(edit self, action: Action) {
   claim if fails { identical(self, old self) }
-  claim if action is :wait { succeeds == ((old self).outcome() is none) }
+  claim succeeds == (old self).allows(action)
+
+  // She moves only by walking, a cell at a time.
+  claim if succeeds {
+    @vole == if action is :walk(way) { (old @vole).toward(way) } else { old @vole }
+  }
+
+  // Moss moves only when she works at its crack.
+  claim every crack: Crack {
+    (@moss.plugs_up(crack) != (old @moss).plugs_up(crack))
+      == (succeeds and action is :work and (old self).reaches(crack))
+  }
 
   // A cache only changes when she digs a seed out of it, which she can't do through the bear.
   claim every cache: Cache {
@@ -84,8 +110,11 @@ pub fn Game.play(edit self, action: Action) {
         - (if (old self).digs(action, cache) and succeeds { 1 } else { 0 })
   }
 
-  // The bear keeps to his warnings.
-  claim if succeeds { bear.follows(old @bear, @bear, @nuisances()) }
+  // One turn passes, and the forecast holds.
+  claim if succeeds { @turn == old @turn + 1 and @winter == old @winter }
+
+  // The bear answers to the open cracks, the weather and the itches, and keeps to his warnings.
+  claim if succeeds { bear.follows(old @bear, @bear, @all_that_bothers()) }
 
   // She's hurt only by ending the last turn of a stir on a cell that was marked.
   claim if succeeds {
@@ -95,6 +124,20 @@ pub fn Game.play(edit self, action: Action) {
 
   // He's the only heater.
   claim if @body.warmth > old @body.warmth { body.is_near(@vole, @bear.posture) }
+
+  // Every seed that's eaten feeds her, and she doesn't starve with one at hand.
+  claim if succeeds {
+    @body.belly
+      == max(old @body.belly - (if action is :sleep { 1 } else { 3 }), 0)
+        + 45 * (@seeds.eaten - old @seeds.eaten)
+  }
+
+  claim if succeeds and @body.belly == 0 {
+    @seeds.cheeks == 0 and (@vole != den.nest or @seeds.pantry == 0)
+  }
+
+  // The nest's store can't be reached from outside it.
+  claim if @vole != den.nest { @seeds.pantry == old @seeds.pantry }
 
   // Nobody passes a blocked door.
   claim if (old @bear).covers(den.doorstep) { (@vole == den.nest) == (old @vole == den.nest) }
@@ -141,6 +184,32 @@ fn Game.nibble(edit self) {
   }
 
   @body.eat_seed()
+}
+
+// Everything that she may do, none of which is ever refused.
+spec fn Game.allows(self, action: Action) -> Bool {
+  @outcome() is none and match action {
+    :walk(way) => den.is_open(@vole.toward(way))
+      and not (@bear.covers(den.doorstep) and (@vole == den.nest or @vole.toward(way) == den.nest))
+    :work => (any cache: Cache {
+      @digs(action, cache) and @seeds.left_in(cache) > 0 and @seeds.cheeks < 6
+    })
+      or (any crack: Crack {
+        @reaches(crack) and @moss.plugs_up(crack) != @moss.is_carried
+      })
+    :tickle => @bear.posture.part_at(if @vole == den.nest { den.doorstep } else { @vole })
+        is some(part)
+      and part is not :back
+    :wait => true
+    :sleep => @vole == den.nest
+  }
+}
+
+// A crack in the roof can be reached only from on top of him.
+spec fn Game.reaches(self, crack: Crack) -> Bool {
+  -1 <= crack.cell.column - @vole.column <= 1
+    and -1 <= crack.cell.row - @vole.row <= 1
+    and (crack.wall is not none or @bear.covers(@vole))
 }
 
 spec fn Game.digs(self, action: Action, cache: Cache) -> Bool {

@@ -160,3 +160,53 @@ test "shut in the nest, she can tickle the paw that's on the doorstep" {
   game.play(:tickle)
   expect game.itches.map(itch => itch.cell) == [den.doorstep]
 }
+
+// Returns a new game that's at the first turn of a week with this weather.
+fn in_week_of(outside: Weather) -> Game {
+  game = Game.new(1)
+  week = game.winter.by_week.find(outside) else panic("every winter has {outside.title}")
+  Game { ..game, turn: week * weather.turns_per_week }
+}
+
+// The first open cracks are in the north wall, the south wall and the roof.
+fn totals_of_drafts_and_drips(outside: Weather) -> (Int, Int) {
+  nuisances = in_week_of(outside).nuisances()
+  (
+    nuisances.filter(it => it.kind is :draft).sum(it => it.strength),
+    nuisances.filter(it => it.kind is :drip).sum(it => it.strength),
+  )
+}
+
+test totals_of_drafts_and_drips {
+  :still      => (126, 14)
+  :north_wind => (153, 14)
+  :east_wind  => (126, 14)
+  :south_wind => (153, 14)
+  :west_wind  => (126, 14)
+  :thaw       => (126, 28)
+}
+
+// Returns where he means to go when the still first week gives way to this weather.
+fn answer_to(outside: Weather) -> posture.Posture? {
+  var seed: u32 = 0
+  while Winter.new(seed).by_week[1] != outside { seed += 1 }
+  var game = Game { ..Game.new(seed), turn: 98 }
+  game.play(:wait)
+  if game.bear.stir is not none { panic("he stirred before the week was over") }
+  game.play(:wait)
+  game.bear.stir?.to
+}
+
+test "a new week's weather moves him at once, if it comes in through an open crack" {
+  expect answer_to(:north_wind) == posture.Posture { pose: :sprawled, down: 1 }
+  expect answer_to(each(Weather.south_wind, :thaw)) == posture.Posture { pose: :paws_north }
+  expect answer_to(each(Weather.east_wind, :west_wind)) is none
+}
+
+test "a draft chills her, and more so when the wind is behind it" {
+  (outside, chill) = each((Weather.still, 3), (Weather.north_wind, 4))
+  var game = Game { ..in_week_of(outside), vole: Cell { column: 9, row: 1 } }
+  calm = body.warming(game.vole, game.bear.posture, [])
+  game.play(:wait)
+  expect game.body.warmth == body.max_warmth + calm - chill
+}

@@ -16,9 +16,11 @@ pub table Weather | title: Str   | wind: Direction? {
   thaw            | "thaw"       | none
 }
 
-pub type Winter { by_week: List<Weather> }
+pub type Winter { pub readonly by_week: List<Weather> }
+  // Every winter begins still and ends in a thaw.
+  claim @by_week.size == 10 and @by_week[0] == :still and @by_week[9] == :thaw
 
-// Every winter begins still and ends in a thaw. The seed orders the weeks between.
+// The seed orders the weeks between the first and the last.
 pub fn Winter.new(seed: u32) -> Winter {
   var middle: List<Weather> = [
     :north_wind,
