@@ -44,6 +44,29 @@ pub fn draw(edit frame: Frame, game: Game) {
 }
 
 fn tile_at(game: Game, cell: Cell, nuisances: [Nuisance]) -> Tile {
+  // The cells that he's about to come down on are marked, whatever is on them, and no others are.
+  claim (result.glyph == "!!" or result.glyph == "@!") == game.bear.threatens(cell)
+
+  // The vole is always in sight, and in one place.
+  claim (result.glyph == "~@" or result.glyph == "@%" or result.glyph == "@!")
+    == (cell == game.vole)
+
+  // A cache shows its number, on straw if she can dig there and on earth if he's on it.
+  claim every cache: Cache {
+    if cell == cache.cell and is_in_sight(game, cell) and game.seeds.left_in(cache) > 0 {
+      result.glyph == game.seeds.left_in(cache).zero_pad(2)
+        and result.background == if game.bear.covers(cell) { palette.earth } else { palette.straw }
+    }
+  }
+
+  // A crack shows moss just when it's plugged.
+  claim every crack: Crack {
+    if cell == crack.cell and is_in_sight(game, cell) {
+      result.glyph
+        == if game.moss.plugs_up(crack) { "%%" } else if crack.wall is none { "\\/" } else { "><" }
+    }
+  }
+
   if cell == game.vole { return vole_tile(game) }
   if seeds.cache_at(cell) is some(cache) and game.seeds.left_in(cache) > 0 {
     return cache_tile(game, cache)
@@ -65,6 +88,11 @@ fn tile_at(game: Game, cell: Cell, nuisances: [Nuisance]) -> Tile {
   if part == :eye or part == :nose or cell == den.doorstep { return under }
   nuisance = nuisances.filter(it => it.cell == cell).max_by(it => it.strength) else return under
   Tile { ..under, glyph: nuisance_glyph(nuisance), color: palette.frost }
+}
+
+// The vole and the marks hide whatever is under them.
+spec fn is_in_sight(game: Game, cell: Cell) -> Bool {
+  cell != game.vole and not game.bear.threatens(cell)
 }
 
 fn nuisance_glyph(nuisance: Nuisance) -> Str {

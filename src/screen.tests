@@ -1,0 +1,203 @@
+// Reads the screen as a player would, at each turn of some very different winters, and compares it
+// with the state of the game. What a symbol means is read from the help page.
+import extra/term_ui as ui
+import extra/tui { Style }
+import ./app { App }
+import ./comfort { Nuisance }
+import ./cracks { Crack }
+import ./den { Cell }
+import ./game { Game }
+import ./palette
+import ./robot { Robot }
+import ./seeds { Cache }
+import ./view
+
+type Screen { characters: List<List<(Char, Style)>> }
+
+fn Screen.of(edit shown: App) -> Screen {
+  var session = ui.Session.new((80, 24))
+  frame = session.render((edit provider) => with ui.View = edit provider { view.show(edit shown) })
+  Screen {
+    characters: frame.runs()
+      .map(runs => runs.flat_map(run => run.text.char_list().map(letter => (letter, run.style)))),
+  }
+}
+
+fn Screen.text(self, row: Int, from: Int = 0, to: Int = 80) -> Text {
+  var found = ""
+  for (letter, _) in @characters[row].first_items(to)[min(from, @characters[row].size)..] {
+    found.push_char(letter)
+  }
+
+  found
+}
+
+data Look { glyph: Text, style: Style }
+
+fn Screen.look(self, column: Int, row: Int) -> Look {
+  Look { glyph: @text(row, column, column + 2), style: @characters[row][column].1 }
+}
+
+// The map starts on the second line.
+fn Screen.look_at(self, cell: Cell) -> Look { @look(cell.column * 2, cell.row + 1) }
+
+data Legend {
+  vole: Look,
+  nest: Look,
+  cache: Look,
+  covered_cache: Look,
+  moss: Look,
+  wall_crack: Look,
+  roof_crack: Look,
+  threatened: Look,
+  leaving: Look,
+}
+
+fn Legend.read() -> Legend {
+  var shown = App.new(0)
+  page = Screen.of(edit shown)
+  Legend {
+    vole: page.sample("you "),
+    nest: page.sample("your nest"),
+    cache: page.sample("a cache of 12 seeds"),
+    covered_cache: page.sample("the same, under the bear"),
+    moss: page.sample("a crack that's plugged"),
+    wall_crack: page.sample("an open crack"),
+    roof_crack: page.sample("a drip"),
+    threatened: page.sample("floor that he's about to cover"),
+    leaving: page.sample("where he's about to lift off"),
+  }
+}
+
+fn Screen.sample(self, meaning: Str) -> Look {
+  for row in 0..24 {
+    if @text(row, from: 4).starts_with(meaning) { return @look(1, row) }
+  }
+
+  panic("the help doesn't explain {meaning}")
+}
+
+test "no two symbols look the same" {
+  legend = Legend.read()
+  looks = [
+    legend.vole,
+    legend.nest,
+    legend.cache,
+    legend.covered_cache,
+    legend.moss,
+    legend.wall_crack,
+    legend.roof_crack,
+    legend.threatened,
+    legend.leaving,
+  ]
+  expect looks.all(look => looks.count(other => other == look) == 1)
+  expect looks.all(look => look.style.color != look.style.background)
+}
+
+// Returns the symbol that has to be on a cell, if it has one.
+fn Legend.symbol_on(self, state: Game, cell: Cell) -> Look? {
+  if cell == state.vole {
+    return if state.moss.is_carried { Look { ..@vole, glyph: "@%" } } else { @vole }
+  }
+
+  for cache in Cache.all {
+    count = state.seeds.left_in(cache)
+    if cache.cell == cell and count > 0 {
+      look = if state.bear.covers(cell) { @covered_cache } else { @cache }
+      return Look { ..look, glyph: "{count / 10}{count % 10}" }
+    }
+  }
+
+  for crack in Crack.all {
+    if crack.cell != cell { continue }
+    if state.moss.plugs_up(crack) { return @moss }
+    return if den.is_floor(cell) { @roof_crack } else { @wall_crack }
+  }
+
+  if cell == den.nest { @nest } else { none }
+}
+
+fn check_map(screen: Screen, state: Game, legend: Legend) {
+  nuisances = state.nuisances()
+  for cell in den.cells {
+    look = screen.look_at(cell)
+    is_covered = state.bear.covers(cell)
+    will_be_covered = (state.bear.stir?.to else state.bear.posture).covers(cell)
+    if will_be_covered and not is_covered {
+      expect look.glyph == if cell == state.vole { "@!" } else { legend.threatened.glyph }
+    } else if legend.symbol_on(state, cell) is some(symbol) {
+      expect look == symbol
+    } else if is_covered and not will_be_covered {
+      expect look.glyph == legend.leaving.glyph
+    } else if not den.is_floor(cell) {
+      expect look.glyph == "▓▓"
+    } else {
+      expect (look.style.background == palette.floor) == not is_covered
+      expect plain_glyphs(state, cell, nuisances).has(look.glyph)
+    }
+  }
+}
+
+// Returns how a cell of the floor may look, when it has no symbol.
+fn plain_glyphs(state: Game, cell: Cell, nuisances: [Nuisance]) -> List<Str> {
+  part = state.bear.posture.part_at(cell)
+  if part == :eye { return ["╰╯"] }
+  if part == :nose { return ["▜▛"] }
+  if cell != den.doorstep
+      and nuisances.filter(it => it.cell == cell).max_by(it => it.strength) is some(worst) {
+    return match worst.kind {
+      :draft => ["≈≈", "~~", "~ "]
+      :drip => ["',"]
+      :tickle => ["**", "''"]
+    }
+  }
+
+  if part is not none { return ["░░", "::", "oo", "▒▒", "··"] }
+  if cell == den.doorstep { ["=="] } else { ["  "] }
+}
+
+// Plays a winter carelessly, so that she gets into trouble, and passes on each moment of it.
+fn watch(number: Int, see: fn(edit App)) {
+  var shown = App.new(u32(number)), player = Robot { moves_moss: number < 6, heeds_marks: false }
+  while shown.game.outcome() is none {
+    shown.mode = :awake
+    see(edit shown)
+    shown.act(player.choose(shown.game))
+  }
+}
+
+const winters = 8
+
+test "the screen tells the truth" {
+  set_time_limit(120s)
+  legend = Legend.read()
+  watch(each(0..winters), (edit shown) => check_map(Screen.of(edit shown), shown.game, legend))
+}
+
+fn is_ever(is_so: fn(Game) -> Bool) -> Bool {
+  var is_seen = false
+  for number in 0..winters {
+    watch(number, (edit shown) => if is_so(shown.game) { is_seen = true })
+    if is_seen { return true }
+  }
+
+  false
+}
+
+fn has_cache(state: Game, is_wanted: fn(Int, Cell) -> Bool) -> Bool {
+  Cache.all.any(cache => is_wanted(state.seeds.left_in(cache), cache.cell))
+}
+
+// If the balance changes and this fails, watch other winters.
+test "those winters show her in every kind of trouble, and the caches in every state" {
+  set_time_limit(120s)
+  expect is_ever(it => it.bear.threatens(it.vole)) and is_ever(it => it.body.bruises == 2)
+  expect is_ever(it => it.body.is_cold()) and is_ever(it => it.body.is_starving())
+  expect is_ever(it => it.is_door_blocked() and it.vole == den.nest)
+  expect is_ever(it => it.is_door_blocked() and it.vole != den.nest)
+  expect is_ever(it => it.moss.is_carried) and is_ever(it => it.moss.plugs_up(:north_west))
+  expect is_ever(it => has_cache(it, (count, _) => count == 0))
+  expect is_ever(it => has_cache(it, (count, cell) => count > 0 and it.bear.threatens(cell)))
+  expect is_ever(it => has_cache(it, (count, cell) => 0 < count < 10 and it.bear.covers(cell)))
+  expect is_ever(it => has_cache(it, (count, cell) => 0 < count < 10 and not it.bear.covers(cell)))
+}
