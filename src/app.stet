@@ -1,4 +1,5 @@
 // What the player sees besides the game itself.
+import ./den
 import ./game { Action, Game }
 import ./words
 import ./sleep
@@ -19,6 +20,14 @@ pub fn App.start_over(edit self, winter_number: u32) {
 }
 
 pub fn App.act(edit self, action: Action) {
+  // She sleeps on only in the nest, and only while there's nothing to be warned of.
+  claim if @mode is :asleep {
+    action is :sleep
+      and @game.vole == den.nest
+      and @game.outcome() is none
+      and words.warning(@game) is none
+  }
+
   @mode = :awake
   before = @game
   @game.play(action) catch refusal {

@@ -3,14 +3,16 @@
 import extra/term_ui as ui
 import extra/tui { Style }
 import ./app { App }
+import ./body
 import ./comfort { Nuisance }
 import ./cracks { Crack }
 import ./den { Cell }
-import ./game { Game }
+import ./game { Action, Game }
 import ./palette
 import ./robot { Robot }
 import ./seeds { Cache }
 import ./view
+import ./words
 
 type Screen { characters: List<List<(Char, Style)>> }
 
@@ -156,6 +158,82 @@ fn plain_glyphs(state: Game, cell: Cell, nuisances: [Nuisance]) -> List<Str> {
   if cell == den.doorstep { ["=="] } else { ["  "] }
 }
 
+// The panel is to the right of the map.
+fn Screen.panel(self) -> List<Text> {
+  List.filled_by(den.rows, row => @text(row + 1, from: den.columns * 2 + 1).trim())
+}
+
+fn check_panel(screen: Screen, state: Game) {
+  lines = screen.panel()
+  warming = body.warming(state.vole, state.bear.posture, state.nuisances())
+  expect lines[1].starts_with("Warm") and lines[1].cut_last(' ').1?.to_int() == warming
+  expect is_near_to(lines[1].count("█"), state.body.warmth, 100)
+  expect lines[2].starts_with("Fed") and is_near_to(lines[2].count("█"), state.body.belly, 300)
+  expect lines[3].starts_with("Lives") and lines[3].count("♥") == 3 - state.body.bruises
+  expect lines[6].starts_with("Cheeks") and lines[6].count("●") == state.seeds.cheeks
+  expect lines[7] == "Nest   {state.seeds.pantry}"
+  expect lines[8] == "Buried {state.seeds.buried.sum()}"
+  expect lines[11] == match (state.bear.stir, state.bear.posture.pose) {
+    (some(stir), _) => "Moves in {stir.turns_left}"
+    (none, :sprawled) => "Flat on his back"
+    (none, :curled) => "Curled up"
+    (none, :paws_south | :paws_north) => "On his side"
+  }
+
+  expect lines[12..].starts_with(words.complaints(state).first_items(4))
+  expect lines.has("Blocking your door!") == state.bear.covers(den.doorstep)
+}
+
+// Whether a gauge of 14 blocks shows this value, rounded up so that it's never empty too soon.
+fn is_near_to(blocks: Int, value: Int, most: Int) -> Bool {
+  (blocks - 1) * most < value * 14 <= blocks * most
+}
+
+// The lines below the map.
+fn Screen.messages(self) -> Text {
+  List.filled_by(4, row => @text(den.rows + 1 + row)).join("\n")
+}
+
+fn check_warnings(screen: Screen, state: Game) {
+  said = screen.messages()
+  is_in_his_way = screen.look_at(state.vole).glyph == "@!"
+  is_cold = state.body.warmth < 34
+  is_starving = state.body.belly < 100
+  is_door_marked = screen.look_at(den.doorstep).glyph.ends_with("!")
+
+  // There's room for one warning, which is the most urgent.
+  shown = ["on top of you", "You're freezing", "You're starving", "lie across your door"].map(
+    warning => said.contains(warning)
+  )
+  most_urgent = [is_in_his_way, is_cold, is_starving, is_door_marked].find(true)
+  expect shown == List.filled_by(4, at => at == most_urgent)
+  if is_in_his_way and state.bear.stir is some(stir) {
+    expect said.contains("on top of you in {stir.turns_left} turn")
+  }
+
+  is_home = state.vole == den.nest
+  expect said.contains("Get out now") == (is_home and is_door_marked)
+  expect said.contains("You're shut in") == (is_home and not can_play(state, :walk(:north)))
+  expect not said.contains("…")
+}
+
+fn can_play(state: Game, action: Action) -> Bool { after(state, action) is not none }
+
+fn after(state: Game, action: Action) -> Game? {
+  var next = state
+  next.play(action) catch _ { return none }
+  next
+}
+
+// The hint says what space would do.
+fn check_hint(screen: Screen, state: Game) {
+  said = screen.messages()
+  worked = after(state, :work) else state
+  expect said.contains("Space digs") == (worked.seeds.buried != state.seeds.buried)
+  expect said.contains("Space pulls") == (worked.moss.is_carried and not state.moss.is_carried)
+  expect said.contains("Space plugs") == (state.moss.is_carried and not worked.moss.is_carried)
+}
+
 // Plays a winter carelessly, so that she gets into trouble, and passes on each moment of it.
 fn watch(number: Int, see: fn(edit App)) {
   var shown = App.new(u32(number)), player = Robot { moves_moss: number < 6, heeds_marks: false }
@@ -171,7 +249,13 @@ const winters = 8
 test "the screen tells the truth" {
   set_time_limit(120s)
   legend = Legend.read()
-  watch(each(0..winters), (edit shown) => check_map(Screen.of(edit shown), shown.game, legend))
+  watch(each(0..winters), (edit shown) => {
+    screen = Screen.of(edit shown)
+    check_map(screen, shown.game, legend)
+    check_panel(screen, shown.game)
+    check_warnings(screen, shown.game)
+    check_hint(screen, shown.game)
+  })
 }
 
 fn is_ever(is_so: fn(Game) -> Bool) -> Bool {
@@ -193,9 +277,13 @@ test "those winters show her in every kind of trouble, and the caches in every s
   set_time_limit(120s)
   expect is_ever(it => it.bear.threatens(it.vole)) and is_ever(it => it.body.bruises == 2)
   expect is_ever(it => it.body.is_cold()) and is_ever(it => it.body.is_starving())
+  expect is_ever(it => it.bear.threatens(den.doorstep) and it.vole == den.nest)
   expect is_ever(it => it.is_door_blocked() and it.vole == den.nest)
   expect is_ever(it => it.is_door_blocked() and it.vole != den.nest)
   expect is_ever(it => it.moss.is_carried) and is_ever(it => it.moss.plugs_up(:north_west))
+  expect is_ever(
+    it => it.seeds.cheeks == 6 and has_cache(it, (count, cell) => count > 0 and cell == it.vole)
+  )
   expect is_ever(it => has_cache(it, (count, _) => count == 0))
   expect is_ever(it => has_cache(it, (count, cell) => count > 0 and it.bear.threatens(cell)))
   expect is_ever(it => has_cache(it, (count, cell) => 0 < count < 10 and it.bear.covers(cell)))

@@ -108,6 +108,19 @@ pub fn news(before: Game, after: Game) -> Text {
 
 // Returns what she has to act on soon, if there's anything.
 pub fn warning(game: Game) -> Text? {
+  // She's told that he'll land on her just when he will, whatever else is wrong.
+  claim says(result, "He'll be on top of you") == game.bear.threatens(game.vole)
+
+  // The other warnings are true, and she always gets one if any is.
+  claim if says(result, "You're freezing") { game.body.warmth <= 33 }
+  claim if says(result, "You're starving") { game.body.belly <= 99 }
+  claim if says(result, "He's about to lie across your door") { game.bear.threatens(den.doorstep) }
+  claim (result is none)
+    == (game.body.warmth > 33
+      and game.body.belly > 99
+      and not game.bear.threatens(game.vole)
+      and not game.bear.threatens(den.doorstep))
+
   if game.bear.stir is some(stir) and game.bear.threatens(game.vole) {
     return "He'll be on top of you in {stir.turns_left.with_noun("turn", "turns")}. Get off the red cells!"
   }
@@ -118,15 +131,14 @@ pub fn warning(game: Game) -> Text? {
   none
 }
 
+spec fn says(text: Text?, opening: Str) -> Bool { text is some(said) and said.starts_with(opening) }
+
 // Says what she can do where she's standing.
 pub fn hint(game: Game) -> Str {
   if game.vole == den.nest { return nest_hint(game) }
   if seeds.cache_at(game.vole) is some(cache) and game.seeds.left_in(cache) > 0 {
-    return if game.bear.covers(cache.cell) {
-      "Coax him off these seeds with a draft or a drip."
-    } else {
-      "Space digs up a seed."
-    }
+    if game.bear.covers(cache.cell) { return "Coax him off these seeds with a draft or a drip." }
+    return if game.seeds.cheeks < seeds.cheek_room { "Space digs up a seed." } else { "" }
   }
 
   crack = cracks.within_reach(game.vole, game.bear.posture) else return ""
