@@ -2,7 +2,7 @@
 // which a change to any shape, crack or sensitivity could undo.
 import ./comfort
 import ./cracks { Crack }
-import ./den
+import ./den { Cell }
 import ./posture { Pose, Posture }
 import ./seeds { Cache }
 import ./weather { Weather }
@@ -30,7 +30,7 @@ pub fn Situation.after_working(self, crack: Crack, outside: Weather) -> Situatio
   Situation { lying: @lying, open }.settled(outside)
 }
 
-fn resting_situations(outside: Weather) -> Set<Situation> {
+pub fn resting_situations(outside: Weather) -> Set<Situation> {
   var found = Set<Situation>()
   for bits in 0..256 {
     open = Crack.all.filter(crack => ((bits >> Int(crack)) & 1) == 1)
@@ -54,24 +54,43 @@ fn fitting_postures() -> List<Posture> {
   found.filter(lying => lying.fits())
 }
 
-test "however he lies, six moves of moss can get him off any cache and leave the door clear" {
-  outside = each(Weather.all)
-  moves = Map.of(
-    resting_situations(outside).keys(),
-    from => (from, from.workable().map(crack => from.after_working(crack, outside))),
-  )
-  for cache in Cache.all {
-    var unsolved = Set.of(
-      moves.keys().filter(it => it.lying.covers(cache.cell) or it.lying.covers(den.doorstep))
+// Where each move of moss leads, from every way that he can come to rest.
+pub type Moves { from: Map<Situation, List<Situation>> }
+
+pub fn Moves.new(outside: Weather) -> Moves {
+  Moves {
+    from: Map.of(
+      resting_situations(outside).keys(),
+      from => (from, from.workable().map(crack => from.after_working(crack, outside))),
+    ),
+  }
+}
+
+// Returns the fewest moves that get him off these cells, for each situation in which any do.
+pub fn Moves.needed_to_clear(self, cells: [Cell]) -> Map<Situation, Int> {
+  var needed = Map<Situation, Int>(), count = 0
+  var solved = @from.keys().filter(it => not cells.any(cell => it.lying.covers(cell)))
+
+  // Each round solves whatever is one move from being solved already.
+  while not solved.is_empty() {
+    for situation in solved { needed[situation] = count }
+    count += 1
+    solved = @from.filter_map(
+      (from, next) => if not needed.has(from) and next.any(to => needed.has(to)) {
+        from
+      } else {
+        none
+      }
     )
+  }
 
-    // Each round solves whatever is one move from being solved already.
-    for _ in 0..6 {
-      solved = unsolved.keys()
-        .filter(from => (moves.get(from) else panic("it's a key")).any(to => not unsolved.has(to)))
-      for situation in solved { _ = unsolved.swap_remove(situation) }
-    }
+  needed
+}
 
-    expect unsolved.keys() == []
+test "however he lies, six moves of moss can get him off any cache and leave the door clear" {
+  moves = Moves.new(each(Weather.all))
+  for cache in Cache.all {
+    needed = moves.needed_to_clear([cache.cell, den.doorstep])
+    expect moves.from.keys().filter(it => not (needed.get(it) is some(count) and count <= 6)) == []
   }
 }

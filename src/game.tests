@@ -1,3 +1,6 @@
+import ./coaxing { Situation }
+import ./errand { Errand, Planner }
+
 test "a step takes a turn, and bumping into a wall doesn't" {
   var game = Game.new(1)
   expect game.play(:walk(:west)) fails :wall
@@ -209,4 +212,55 @@ test "a draft chills her, and more so when the wind is behind it" {
   calm = body.warming(game.vole, game.bear.posture, [])
   game.play(:wait)
   expect game.body.warmth == body.max_warmth + calm - chill
+}
+
+// Returns moss that leaves just these cracks open.
+fn moss_leaving(open: [Crack]) -> Moss {
+  var moss = Moss.new()
+  while Crack.all.first_where(it => moss.plugs_up(it) == open.has(it) and moss.can_move(it))
+      is some(crack) {
+    moss.move(crack)
+  }
+
+  moss
+}
+
+// Whether she can do an errand, setting out from the doorstep warm and fed, with nothing to eat.
+fn can_do(job: Errand, planner: Planner, from: Situation, start: Game) -> Bool {
+  moss = moss_leaving(from.open)
+  expect moss.open_cracks() == from.open
+  end = planner.run(Game { ..start, vole: den.doorstep, bear: Bear.new(from.lying), moss })
+    else return false
+  is_done = match job {
+    :dig(cache) => end.seeds.left_in(cache) == 11
+    :go_home => end.vole == den.nest
+  }
+
+  is_done and end.outcome() is none and end.body.bruises == 0
+}
+
+fn situations_that_need(job: Errand, outside: Weather) -> List<Situation> {
+  found = coaxing.resting_situations(outside).keys().filter(it => it.lying.covers(job.cell()))
+  expect found.size > 100
+  found
+}
+
+test "however he lies, a vole on foot can coax him off any cache and dig, or off the door and go in" {
+  set_time_limit(300s)
+  outside = each(Weather.all)
+  job = each(errand.all())
+  planner = Planner.new(job, outside)
+  start = in_week_of(outside)
+  expect situations_that_need(job, outside).filter(from => not can_do(job, planner, from, start))
+    == []
+}
+
+test "she can still do it if the weather turns while she's on her way" {
+  set_time_limit(300s)
+  week = each(1..weather.weeks)
+  job = each(errand.all())
+  start = Game { ..Game.new(1), turn: week * weather.turns_per_week - 20 }
+  planner = Planner.new(job, start.winter.by_week[week])
+  sample = situations_that_need(job, start.weather()).chunks(5).map(five => five[0])
+  expect sample.filter(from => not can_do(job, planner, from, start)) == []
 }

@@ -10,7 +10,7 @@ import ./weather
 
 pub data Robot { moves_moss: Bool = true, heeds_marks: Bool = true, is_warming_up: Bool = false }
 
-fn steps(from: Cell, to: Cell) -> Int {
+pub fn steps(from: Cell, to: Cell) -> Int {
   (from.column - to.column).abs() + (from.row - to.row).abs()
 }
 
@@ -19,7 +19,7 @@ fn ticklishness(state: Game, cell: Cell) -> Int {
   comfort.sensitivity(part, :tickle)
 }
 
-fn walk_to(state: Game, goal: Cell) -> Action {
+pub fn walk_to(state: Game, goal: Cell) -> Action {
   if state.vole == den.nest {
     return if state.is_door_blocked() { :sleep } else { :walk(:north) }
   }
@@ -69,7 +69,7 @@ fn crack_to_work(state: Game, is_wanted: fn(Posture) -> Bool) -> Crack? {
   none
 }
 
-fn situation(state: Game) -> Situation {
+pub fn situation(state: Game) -> Situation {
   Situation { lying: state.bear.posture, open: state.moss.open_cracks() }
 }
 
@@ -88,10 +88,13 @@ fn nearest_safe(state: Game, from: Cell) -> Cell {
   nearest(from, cell => not state.bear.threatens(cell))
 }
 
-// Follows the plan, unless that would leave no time to get out of his way.
 pub fn Robot.choose(edit self, state: Game) -> Action {
   action = @plan(state)
-  if not @heeds_marks { return action }
+  if @heeds_marks { with_care(state, action) } else { action }
+}
+
+// Returns the action, unless that would leave no time to get out of his way.
+pub fn with_care(state: Game, action: Action) -> Action {
   stir = state.bear.stir else return action
   next = if action is :walk(way) { state.vole.toward(way) } else { state.vole }
   if next == den.nest or steps(next, nearest_safe(state, next)) < stir.turns_left { return action }
