@@ -20,6 +20,10 @@ pub fn App.start_over(edit self, winter_number: u32) {
 }
 
 pub fn App.act(edit self, action: Action) {
+  // After a turn of sleep she stays asleep, unless something wakes her.
+  claim (@mode is :asleep)
+    == (action is :sleep and @game.turn > old @game.turn and sleep.alarm(old @game, @game) is none)
+
   // She sleeps on only in the nest, and only while there's nothing to be warned of.
   claim if @mode is :asleep {
     action is :sleep

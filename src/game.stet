@@ -81,6 +81,16 @@ pub spec fn Game.all_that_bothers(self) -> [Nuisance] {
 
 // Returns how the winter ended, or none if it hasn't.
 pub fn Game.outcome(self) -> Outcome? {
+  // She wins by being alive at spring, and loses only for the reason that's given.
+  spec is_alive = @body.bruises < 3 and @body.warmth > 0 and @body.belly > 0
+  claim match result {
+    none => is_alive and @turn < 1000
+    some(:spring) => is_alive and @turn >= 1000
+    some(:squashed) => @body.bruises == 3
+    some(:frozen) => @body.warmth == 0
+    some(:starved) => @body.belly == 0
+  }
+
   if @body.bruises == body.fatal_bruises { return :squashed }
   if @body.warmth == 0 { return :frozen }
   if @body.belly == 0 { return :starved }
@@ -125,15 +135,16 @@ pub fn Game.play(edit self, action: Action) {
   // He's the only heater.
   claim if @body.warmth > old @body.warmth { body.is_near(@vole, @bear.posture) }
 
-  // Every seed that's eaten feeds her, and she doesn't starve with one at hand.
+  // Every seed that's eaten feeds her.
   claim if succeeds {
     @body.belly
       == max(old @body.belly - (if action is :sleep { 1 } else { 3 }), 0)
         + 45 * (@seeds.eaten - old @seeds.eaten)
   }
 
-  claim if succeeds and @body.belly == 0 {
-    @seeds.cheeks == 0 and (@vole != den.nest or @seeds.pantry == 0)
+  // With a seed at hand she eats as soon as she has room, so she can't starve.
+  claim if succeeds and (@seeds.cheeks > 0 or (@vole == den.nest and @seeds.pantry > 0)) {
+    @body.belly > 0 and (@seeds.eaten == old @seeds.eaten + 1 or @body.belly + 45 > 300)
   }
 
   // The nest's store can't be reached from outside it.

@@ -118,6 +118,20 @@ test "she freezes far from him, and starves on top of him" {
   expect near.wait_for_end() == :starved and near.turn == 100 and near.seeds.pantry == 4
 }
 
+test "the nest only slows the cold, so she can freeze in it" {
+  var game = Game { ..Game.new(1), body: Body { warmth: 10 } }
+  expect game.wait_for_end() == :frozen and game.turn == 10
+}
+
+test "she eats from her cheeks as soon as she has room" {
+  var game = Game { ..Game.new(1), vole: Cell { column: 14, row: 8 } }
+  game.seeds.dig(:north_west)
+  game.wait_for(14)
+  expect game.seeds.cheeks == 1
+  game.play(:wait)
+  expect game.seeds.cheeks == 0 and game.body.belly == 300
+}
+
 test "she eats from the pantry as soon as she has room" {
   var game = Game.new(1)
   game.wait_for(14)
@@ -148,6 +162,12 @@ test "footsteps itch a little, and itches on one cell don't add up" {
   expect game.itches == [Nuisance { kind: :tickle, cell: game.vole, strength: 2 }]
   for _ in 0..2 { game.play(:tickle) }
   expect game.itches == [Nuisance { kind: :tickle, cell: game.vole, strength: 12 }]
+}
+
+test "a footstep doesn't soothe a stronger itch, and itches elsewhere fade as they were" {
+  var game = Game { ..Game.new(1), vole: Cell { column: 14, row: 8 } }
+  for action in [Action.tickle, :walk(:east), :tickle, :walk(:west)] { game.play(action) }
+  expect game.itches.map(itch => (itch.cell.column, itch.strength)) == [(14, 9), (15, 11)]
 }
 
 test "she can't tickle the floor or his back" {

@@ -7,6 +7,12 @@ pub type Alarm = game_over | door | cold | last_seed | hunger | new_week
 
 // Returns what wakes her after a turn of sleep, if anything does.
 pub fn alarm(before: Game, after: Game) -> Alarm? {
+  // She's woken if there's any reason to be, and the reason that's given is true.
+  claim match result {
+    some(reason) => is_true(reason, before, after)
+    none => every reason: Alarm { not is_true(reason, before, after) }
+  }
+
   // She doesn't sleep on toward being frozen, starved or shut in.
   claim if result is none {
     after.body.warmth > 30 and after.body.belly > 90 and not after.bear.threatens(den.doorstep)
@@ -18,4 +24,15 @@ pub fn alarm(before: Game, after: Game) -> Alarm? {
   if after.seeds.pantry == 0 and before.seeds.pantry > 0 { return :last_seed }
   if after.body.is_starving() { return :hunger }
   if weather.week_of(after.turn) != weather.week_of(before.turn) { :new_week } else { none }
+}
+
+spec fn is_true(reason: Alarm, before: Game, after: Game) -> Bool {
+  match reason {
+    :game_over => after.outcome() is not none
+    :door => after.bear.threatens(den.doorstep)
+    :cold => after.body.warmth <= 33
+    :last_seed => before.seeds.pantry > 0 and after.seeds.pantry == 0
+    :hunger => after.body.belly <= 99
+    :new_week => before.turn / 100 != after.turn / 100
+  }
 }
