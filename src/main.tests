@@ -2,6 +2,7 @@
 import sockets { FakeSignals }
 import system { FakeEnv, FakeLog, FakeStdin, FakeStdout }
 import unix { FakeTerminal }
+import ./weather { Winter }
 
 with Env = FakeEnv.new(),
   Log = FakeLog.new(),
@@ -40,4 +41,15 @@ test "it says so if there's no terminal" {
 test "a winter that isn't a number is refused" {
   Env.arguments = ["--winter", "mild"]
   expect main() == 2
+}
+
+test "--winter chooses the weather" {
+  run_as_written()
+  number = each(0, 7, 4_294_967_295)
+  Env.arguments = ["--winter", "{number}"]
+  Stdin.after(1s, " ")
+  Stdin.after(2s, "q")
+  expect main() == 0
+  expect Stdout.out.contains("Winter {number}")
+  expect Stdout.out.contains("Forecast: {Winter.new(u32(number)).by_week[1].title} in 100 turns")
 }

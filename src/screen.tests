@@ -189,9 +189,17 @@ fn is_near_to(blocks: Int, value: Int, most: Int) -> Bool {
   (blocks - 1) * most < value * 14 <= blocks * most
 }
 
-// The lines below the map.
+fn check_calendar(screen: Screen, state: Game) {
+  titles = state.winter.by_week.map(week => week.title) + ["spring"]
+  week = state.turn / 100
+  expect screen.text(0).contains(
+    "Week {week + 1} of 10: {titles[week]}   Forecast: {titles[week + 1]} in {100 - state.turn % 100} turn"
+  )
+}
+
+// The lines below the map, joined into one.
 fn Screen.messages(self) -> Text {
-  List.filled_by(4, row => @text(den.rows + 1 + row)).join("\n")
+  List.filled_by(4, row => @text(den.rows + 1 + row)).join(" ")
 }
 
 fn check_warnings(screen: Screen, state: Game) {
@@ -232,16 +240,58 @@ fn check_hint(screen: Screen, state: Game) {
   expect said.contains("Space digs") == (worked.seeds.buried != state.seeds.buried)
   expect said.contains("Space pulls") == (worked.moss.is_carried and not state.moss.is_carried)
   expect said.contains("Space plugs") == (state.moss.is_carried and not worked.moss.is_carried)
+  expect said.contains("Coax him off") == has_cache(
+    state,
+    (count, cell) => count > 0 and cell == state.vole and state.bear.covers(cell),
+  )
+}
+
+fn check_news(screen: Screen, before: Game, state: Game) {
+  said = screen.messages()
+  expect said.contains("He comes down on you!")
+    == (not before.bear.covers(state.vole) and state.bear.covers(state.vole))
+  expect said.contains("You dig up a seed")
+    == (state.seeds.buried.sum() < before.seeds.buried.sum())
+  expect said.contains("You tug")
+    == (state.moss.open_cracks().size > before.moss.open_cracks().size)
+  expect said.contains("You plug")
+    == (state.moss.open_cracks().size < before.moss.open_cracks().size)
+  expect said.contains("You empty your cheeks")
+    == (state.vole == den.nest and before.seeds.cheeks > 0)
+  expect said.contains("The weather turns to {state.weather().title}")
+    == (state.weather() != before.weather())
+  expect said.contains("moved off some of your seeds") == has_cache(
+    state,
+    (count, cell) => count > 0 and before.bear.covers(cell) and not state.bear.covers(cell),
+  )
+  if said.contains("A rumble") { expect state.bear.threatens(den.doorstep) }
+  if said.contains("shivering") { expect state.body.is_cold() }
+  if said.contains("Hunger wakes") { expect state.body.is_starving() }
+  if said.contains("the last seed") { expect state.seeds.pantry == 0 }
+  if said.contains("a new week") { expect state.turn % 100 == 0 }
+}
+
+fn check_ending(screen: Screen, state: Game) {
+  week = min(state.turn / 100 + 1, 10)
+  expect screen.messages().contains(match state.outcome() else panic("it isn't over") {
+    :spring => "You saved {state.seeds.pantry + state.seeds.cheeks} seed"
+    :frozen => "You froze in week {week},"
+    :starved => "You starved in week {week}."
+    :squashed => "once too often, in week {week}."
+  })
 }
 
 // Plays a winter carelessly, so that she gets into trouble, and passes on each moment of it.
-fn watch(number: Int, see: fn(edit App)) {
+// Returns how it ended.
+fn watch(number: Int, see: fn(edit App)) -> App {
   var shown = App.new(u32(number)), player = Robot { moves_moss: number < 6, heeds_marks: false }
   while shown.game.outcome() is none {
     shown.mode = :awake
     see(edit shown)
     shown.act(player.choose(shown.game))
   }
+
+  shown
 }
 
 const winters = 8
@@ -249,19 +299,26 @@ const winters = 8
 test "the screen tells the truth" {
   set_time_limit(120s)
   legend = Legend.read()
-  watch(each(0..winters), (edit shown) => {
+  number = each(0..winters)
+  var before = Game.new(u32(number))
+  var ended = watch(number, (edit shown) => {
     screen = Screen.of(edit shown)
     check_map(screen, shown.game, legend)
     check_panel(screen, shown.game)
     check_warnings(screen, shown.game)
     check_hint(screen, shown.game)
+    check_calendar(screen, shown.game)
+    check_news(screen, before, shown.game)
+    before = shown.game
   })
+
+  check_ending(Screen.of(edit ended), ended.game)
 }
 
 fn is_ever(is_so: fn(Game) -> Bool) -> Bool {
   var is_seen = false
   for number in 0..winters {
-    watch(number, (edit shown) => if is_so(shown.game) { is_seen = true })
+    _ = watch(number, (edit shown) => if is_so(shown.game) { is_seen = true })
     if is_seen { return true }
   }
 

@@ -24,7 +24,43 @@ test "arrows, hjkl and wasd all walk" {
   expect screen.contains("~@==") and screen.contains("()")
 }
 
-test "a refusal is explained" { expect screen_after("j").contains("frozen hard") }
+fn game_after(keys: Str) -> Game {
+  var app = App.new(1)
+  _ = type_keys(edit app, " " + keys)
+  app.game
+}
+
+test "each key does what the README says" {
+  // She's on his belly, under the crack in the roof that she has opened.
+  there = "kkk" + "h".repeat(7) + "kkkkk "
+  (keys, action) = each(
+    ("\x1b[Akw", Action.walk(:north)),
+    ("\x1b[Cld", Action.walk(:east)),
+    ("\x1b[Bjs", Action.walk(:south)),
+    ("\x1b[Dha", Action.walk(:west)),
+    (" \r ", Action.work),
+    ("ttt", Action.tickle),
+    ("...", Action.wait),
+  )
+  var expected = game_after(there)
+  for _ in 0..3 { expected.play(action) }
+  expect game_after(there + keys) == expected
+}
+
+fn message_after(keys: Str) -> Text { screen_after(keys).lines()[1 + den.rows] }
+
+test message_after {
+  "j"        => "The earth is frozen hard."
+  " "        => "There's nothing to do here."
+  "t"        => "Climb onto him first."
+  "kkkkkt"   => "The fur on his back is too thick. Try a paw, an ear or his nose."
+  "kll "     => "You have no moss. Pull some out of another crack."
+  "kkkklll " => "Your seeds are right here, under all this bear."
+}
+
+test "she's told when she has frozen" {
+  expect screen_after("k" + "h".repeat(4) + ".".repeat(100)).contains("You froze in week 1")
+}
 
 test "the bear's face is drawn" { expect screen_after("").contains("░░╰╯░░░░░░╰╯░░") }
 
@@ -144,9 +180,9 @@ test "another winter can be started only when this one is over" {
   _ = type_keys(edit app, " knr")
   expect app.winter_number == 7 and app.game.turn == 1
   _ = type_keys(edit app, ".".repeat(100) + "r")
-  expect app.winter_number == 7 and app.game.turn == 0
+  expect app.winter_number == 7 and app.game == Game.new(7)
   _ = type_keys(edit app, "k" + ".".repeat(100) + "n")
-  expect app.winter_number == 8 and app.game.turn == 0
+  expect app.winter_number == 8 and app.game == Game.new(8)
 }
 
 test "a screen that's too small stops the game" {
