@@ -17,6 +17,9 @@ const quit_question = "This winter won't be saved. Press q again to quit, or spa
 
 // This runs again after every key or timer, so change the state only inside a handler.
 pub fn show(edit app: App) {
+  // Every way of quitting goes by the rule in `press`.
+  claim never uses ui.quit except [press]
+
   ui.with_size((columns, rows) => {
     if columns >= columns_needed and rows >= rows_needed { run(edit app) } else { pause(edit app) }
   })
@@ -89,6 +92,14 @@ fn messages(app: App) {
 }
 
 fn press(edit app: App, key: Key) {
+  // Only q quits, and a winter that's under way takes a second one.
+  claim (ui.quit called)
+    == (key is :char('q')
+      and (old app.mode is :confirming_quit
+        or old app.game.turn == 0
+        or (old app.game).outcome() is not none))
+  claim if app.mode is :confirming_quit { key is :char('q') }
+
   is_over = app.game.outcome() is not none
   match (app.mode, key) {
     (:confirming_quit, :char('q')) => ui.quit()
