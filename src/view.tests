@@ -110,6 +110,12 @@ test "she sleeps on by the clock, until a key wakes her without taking a turn" {
   expect app.game.turn == 10 and app.game.vole == den.nest
 }
 
+test "holding z down doesn't wake her" {
+  var app = App.new(1)
+  _ = type_keys(edit app, " zz")
+  expect app.mode is :asleep and app.game.turn == 1
+}
+
 test "she can only sleep in the nest" {
   expect screen_after("kz").contains("only sleep in your nest")
 }
