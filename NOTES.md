@@ -4,6 +4,7 @@
 - SPEC.md doesn't say how the game ends. Here the vole wins by living until spring, and loses by freezing, starving or being squashed three times.
 - It doesn't say whether the bear may change his mind while he stirs. Here he can't, so that his warning is always true. His choice is the most comfortable one at the moment when he starts to stir.
 - She can walk over him, so what blocks the way to the nest? Here it's his lying on the doorstep, which she can't squeeze under from either side.
+- Does rule 7 have to hold for a vole who's already hungry or cold? Here it's taken to be about one who sets out warm and fed. The longest errands that the tests find take about 100 turns, which is a whole belly, so a hungry vole can starve before he's off the cache that she chose.
 
 ## Rules that must always hold
 1. The bear always chooses the most comfortable neighboring posture that fits the den, and stays put if none is better than the one he's in.
@@ -24,6 +25,6 @@
 - Her cheeks hold six seeds, and are emptied when she enters the nest. She eats by herself whenever she has room, from her cheeks or, in the nest, from its store.
 - A seed lasts 15 turns awake or 45 asleep, and a full belly 100 turns awake.
 - Drafts and drips chill her. The nest only slows the cold, so she stays warm there only if he lies within three cells.
-- She's woken by cold, hunger, eating the nest's last seed, a new week, a stir that threatens the door, or a key.
+- She's woken by cold, hunger, eating the nest's last seed, a new week, a stir that threatens the door, or any key but `z`.
 - Shut in the nest, she can tickle the part of him on the doorstep, unless that's his back. Otherwise she has to hope that the weather moves him.
-- A refused action takes no turn. Quitting a winter that's under way takes a second `q`. The game pauses while the terminal is too small.
+- A refused action takes no turn. Quitting a winter that's under way takes a second `q`. The game pauses while the terminal is too small, and only quitting works then.
