@@ -1,3 +1,5 @@
+import ./robot { Robot }
+
 test "he complains of the worst thing first" {
   game = Game.new(1)
   expect complaints(game) == [
@@ -11,4 +13,28 @@ test "she's only advised to sleep while that's wise" {
   expect hint(state).contains("Press z")
   while not state.body.is_cold() { state.play(:sleep) }
   expect hint(state) == "" and warning(state) == "You're freezing. Climb onto the bear."
+}
+
+// Plays some winters carelessly, and returns the first moment that's wanted.
+fn first_moment(is_wanted: fn(Game) -> Bool) -> Game {
+  for number in 0..40 {
+    var state = Game.new(u32(number)), player = Robot { heeds_marks: false }
+    while state.outcome() is none {
+      if is_wanted(state) { return state }
+      state.play(player.choose(state))
+    }
+  }
+
+  panic("it never happens")
+}
+
+test "she isn't told to get out of the nest just as he comes down on the doorstep" {
+  var state = first_moment(
+    it => it.vole == den.nest and it.bear.threatens(den.doorstep) and it.bear.stir?.turns_left == 1
+  )
+  advice = hint(state)
+  had = state.body.bruises
+  state.play(:walk(:north))
+  expect state.body.bruises == had + 1
+  expect not advice.contains("Get out now")
 }
