@@ -1,3 +1,5 @@
+import ./coaxing
+
 test "he stirs for five turns, and then takes the posture that he showed, come what may" {
   from = Posture { pose: :sprawled, across: 1 }
   downpour = den.cells
@@ -33,4 +35,18 @@ test "wherever he moves, a vole can get clear with a turn to spare" {
     sleeper = Bear { posture: from, stir: Stir { to, turns_left: stir_turns } }
     expect den.cells.all(cell => can_escape(sleeper, cell, stir_turns - 1))
   }
+}
+
+// He lies in each way that fits, and is at each turn of each stir that he can make from there.
+pub fn every_stir() -> List<Bear> {
+  var found = List<Bear>()
+  for from in coaxing.fitting_postures() {
+    for to in from.neighbors().filter(to => to.fits()) {
+      for turns_left in 1..=stir_turns {
+        found.push(Bear { posture: from, stir: Stir { to, turns_left } })
+      }
+    }
+  }
+
+  found
 }

@@ -41,7 +41,7 @@ pub fn resting_situations(outside: Weather) -> Set<Situation> {
   found
 }
 
-fn fitting_postures() -> List<Posture> {
+pub fn fitting_postures() -> List<Posture> {
   var found = List<Posture>()
   for pose in Pose.all {
     for faces_east in [false, true] {

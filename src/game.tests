@@ -1,6 +1,9 @@
 import ./coaxing { Situation }
 import ./errand { Errand, Planner }
 
+// Returns a new game in which she's in the nest and he's like this.
+pub fn at_home_with(sleeper: Bear) -> Game { Game { ..Game.new(1), bear: sleeper } }
+
 test "a step takes a turn, and bumping into a wall doesn't" {
   var game = Game.new(1)
   expect game.play(:walk(:west)) fails :wall

@@ -1,3 +1,4 @@
+import ./bear
 import ./robot { Robot }
 
 test "he complains of the worst thing first" {
@@ -37,4 +38,23 @@ test "she isn't told to get out of the nest just as he comes down on the doorste
   state.play(:walk(:north))
   expect state.body.bruises == had + 1
   expect not advice.contains("Get out now")
+}
+
+// Whether any way of walking leaves her outside the nest, and unhurt, once he has moved.
+fn can_end_up_outside(state: Game) -> Bool {
+  if state.bear.stir is none { return state.vole != den.nest and state.body.bruises == 0 }
+  den.Direction.all.any(way => {
+    var next = state
+    next.play(:walk(way)) catch _ { return false }
+    can_end_up_outside(next)
+  })
+}
+
+test "whenever he's about to block the door, she's told to get out just if she can do it unhurt" {
+  stirs = bear.every_stir().filter(sleeper => sleeper.threatens(den.doorstep))
+  expect stirs.size > 100
+  for sleeper in stirs {
+    state = game.at_home_with(sleeper)
+    expect hint(state).contains("Get out now") == can_end_up_outside(state)
+  }
 }
