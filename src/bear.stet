@@ -27,6 +27,15 @@ pub fn Bear.threatens(self, cell: Cell) -> Bool {
   @stir is some(stir) and stir.to.covers(cell) and not @covers(cell)
 }
 
+// Whether a vole on the floor can walk clear of the cells that he threatens in this many steps.
+pub fn Bear.is_safety_within(self, steps: Int, from: Cell) -> Bool {
+  den.cells.any(cell => {
+    den.is_floor(cell)
+      and not @threatens(cell)
+      and (cell.column - from.column).abs() + (cell.row - from.row).abs() <= steps
+  })
+}
+
 pub fn Bear.pass_turn(edit self, nuisances: [Nuisance]) {
   claim follows(old self, self, nuisances)
 

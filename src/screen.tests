@@ -220,7 +220,8 @@ fn check_warnings(screen: Screen, state: Game) {
   }
 
   is_home = state.vole == den.nest
-  expect said.contains("Get out now") == (is_home and is_door_marked)
+  advice_on_leaving = ["Get out now", "too late to get out"].count(advice => said.contains(advice))
+  expect advice_on_leaving == if is_home and is_door_marked { 1 } else { 0 }
   expect said.contains("You're shut in") == (is_home and not can_play(state, :walk(:north)))
   expect not said.contains("…")
 }

@@ -155,7 +155,15 @@ fn nest_hint(game: Game) -> Str {
     return "You're shut in. Press t to tickle him, or z to sleep until the weather turns."
   }
 
-  if game.bear.threatens(den.doorstep) { return "Get out now, or you may be shut in for weeks." }
+  if game.bear.stir is some(stir) and game.bear.threatens(den.doorstep) {
+    // Her first step is onto the doorstep.
+    return if game.bear.is_safety_within(stir.turns_left - 1, den.doorstep) {
+      "Get out now, or you may be shut in for weeks."
+    } else {
+      "It's too late to get out. He'd come down on you."
+    }
+  }
+
   if game.body.is_cold() or game.seeds.pantry == 0 { return "" }
   "Press z to sleep, which makes your seeds last three times as long."
 }
