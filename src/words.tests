@@ -58,3 +58,10 @@ test "whenever he's about to block the door, she's told to get out just if she c
     expect hint(state).contains("Get out now") == can_end_up_outside(state)
   }
 }
+
+test "shut in by his back, she isn't told to tickle him" {
+  var state =
+    first_moment(it => it.vole == den.nest and it.bear.posture.part_at(den.doorstep) == :back)
+  expect state.play(:tickle) fails :not_ticklish
+  expect not hint(state).contains("Press t")
+}
