@@ -198,7 +198,7 @@ fn Game.nibble(edit self) {
 }
 
 // Everything that she may do, none of which is ever refused.
-spec fn Game.allows(self, action: Action) -> Bool {
+pub spec fn Game.allows(self, action: Action) -> Bool {
   @outcome() is none and match action {
     :walk(way) => den.is_open(@vole.toward(way))
       and not (@bear.covers(den.doorstep) and (@vole == den.nest or @vole.toward(way) == den.nest))

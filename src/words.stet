@@ -135,6 +135,13 @@ spec fn says(text: Text?, opening: Str) -> Bool { text is some(said) and said.st
 
 // Says what she can do where she's standing.
 pub fn hint(game: Game) -> Str {
+  // A key that she's told to press is never refused, and she's told of space whenever it works.
+  claim if game.outcome() is none {
+    result.contains("Space") == game.allows(:work)
+      and (not result.contains("t to tickle") or game.allows(:tickle))
+      and (not result.contains("z to sleep") or game.allows(:sleep))
+  }
+
   if game.vole == den.nest { return nest_hint(game) }
   if seeds.cache_at(game.vole) is some(cache) and game.seeds.left_in(cache) > 0 {
     if game.bear.covers(cache.cell) { return "Coax him off these seeds with a draft or a drip." }
