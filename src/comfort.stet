@@ -22,6 +22,8 @@ table sensitivities(part: Part) -> [u8; 3] {
 
 pub fn sensitivity(part: Part, kind: Kind) -> Int { sensitivities(part)[Int(kind)] }
 
+pub fn is_ticklish(part: Part) -> Bool { sensitivity(part, :tickle) > 0 }
+
 // His nose and ears mind each nuisance most, and his back least.
 claim every kind: Kind {
   every part: Part {

@@ -240,7 +240,7 @@ fn Game.walk(edit self, direction: Direction) {
 fn Game.tickle(edit self) {
   cell = if @vole == den.nest { den.doorstep } else { @vole }
   part = @bear.posture.part_at(cell) else fail Refusal.nothing_to_tickle
-  if comfort.sensitivity(part, :tickle) == 0 { fail Refusal.not_ticklish }
+  if not comfort.is_ticklish(part) { fail Refusal.not_ticklish }
   @itch(cell, tickle_itch)
 }
 

@@ -158,8 +158,12 @@ pub fn hint(game: Game) -> Str {
 }
 
 fn nest_hint(game: Game) -> Str {
-  if game.is_door_blocked() {
-    return "You're shut in. Press t to tickle him, or z to sleep until the weather turns."
+  if game.bear.posture.part_at(den.doorstep) is some(part) {
+    return if comfort.is_ticklish(part) {
+      "You're shut in. Press t to tickle him, or z to sleep until the weather turns."
+    } else {
+      "You're shut in by his back. Press z to sleep until the weather turns."
+    }
   }
 
   if game.bear.stir is some(stir) and game.bear.threatens(den.doorstep) {
