@@ -116,6 +116,25 @@ test "holding z down doesn't wake her" {
   expect app.mode is :asleep and app.game.turn == 1
 }
 
+// Holds z down, so that it repeats this many times with a pause between them.
+fn hold_z(edit app: App, repeats: Int, pause: Duration) -> Text {
+  var session = ui.Session.new((80, 24))
+  for _ in 0..repeats {
+    session.send_keys("z")
+    _ = render(edit session, edit app)
+    session.advance(pause)
+  }
+
+  render(edit session, edit app)
+}
+
+test "holding z down for five seconds doesn't freeze her" {
+  var app = App.new(1)
+  app.mode = :awake
+  expect hold_z(edit app, 150, 33ms).contains("You wake up shivering.")
+  expect app.game.body.warmth == 33
+}
+
 test "she can only sleep in the nest" {
   expect screen_after("kz").contains("only sleep in your nest")
 }
