@@ -2,6 +2,7 @@
 
 import ./den
 import ./game { Game }
+import ./robot { Robot }
 
 fn render(edit session: ui.Session, edit app: App) -> Text {
   session.render((edit provider) => with ui.View = edit provider { show(edit app) }).text()
@@ -133,6 +134,55 @@ test "holding z down for five seconds doesn't freeze her" {
   app.mode = :awake
   expect hold_z(edit app, 150, 33ms).contains("You wake up shivering.")
   expect app.game.body.warmth == 33
+}
+
+// Whether she's cold, whether she's starving, and whether the door is marked.
+fn dangers(state: Game) -> [Bool; 3] {
+  [state.body.warmth < 34, state.body.belly < 100, state.bear.threatens(den.doorstep)]
+}
+
+// Sleeps until the winter ends or a danger begins.
+fn slept_until_danger(start: Game) -> Game {
+  var state = start
+  while state.outcome() is none {
+    had = dangers(state)
+    state.play(:sleep)
+    for at, is_so in dangers(state) {
+      if is_so and not had[at] { return state }
+    }
+  }
+
+  state
+}
+
+// Returns the moments of a winter at which she comes home.
+fn homecomings(number: Int) -> List<App> {
+  var app = App.new(u32(number)), player = Robot {}, found = List<App>()
+  while app.game.outcome() is none {
+    was_out = app.game.vole != den.nest
+    app.act(player.choose(app.game))
+    if was_out and app.game.vole == den.nest { found.push(app) }
+  }
+
+  found
+}
+
+test "however long z is held down, she sleeps just until the next danger begins" {
+  set_time_limit(120s)
+
+  // The key repeats faster than she sleeps, or slower.
+  pause = each(30ms, 100ms)
+  var met = Set<Int>()
+  for start in homecomings(2) {
+    expected = slept_until_danger(start.game)
+    var app = copy start
+    _ = hold_z(edit app, (expected.turn - start.game.turn) * 3 / 2 + 30, pause)
+    expect app.game.turn == expected.turn
+    if dangers(expected).find(true) is some(danger) { met.add(danger) }
+  }
+
+  // If the balance changes and this fails, try another winter.
+  expect met.size == 3
 }
 
 test "she can only sleep in the nest" {
