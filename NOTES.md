@@ -25,6 +25,7 @@
 - Her cheeks hold six seeds, and are emptied when she enters the nest. She eats by herself whenever she has room, from her cheeks or, in the nest, from its store.
 - A seed lasts 15 turns awake or 45 asleep, and a full belly 100 turns awake.
 - Drafts and drips chill her. The nest only slows the cold, so she stays warm there only if he lies within three cells.
-- She's woken by cold, hunger, eating the nest's last seed, a new week, a stir that threatens the door, or any key but `z`.
+- She's woken by cold, hunger, eating the nest's last seed, a new week, a stir that threatens the door, or any key but `z`. When the cold, the hunger or the stir has only just begun, it takes a key other than `z` to get up, and that takes no turn. After that, each `z` sleeps for one turn while the danger lasts.
 - Shut in the nest, she can tickle the part of him on the doorstep, unless that's his back. Otherwise she has to hope that the weather moves him.
+- While he's about to block the door, she's advised to leave the nest only if she can still do it unhurt.
 - A refused action takes no turn. Quitting a winter that's under way takes a second `q`. The game pauses while the terminal is too small, and only quitting works then.

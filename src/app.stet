@@ -4,7 +4,9 @@ import ./game { Action, Game }
 import ./words
 import ./sleep
 
-pub type Mode = reading_help | awake | asleep | confirming_quit
+// She's `startled` when a new danger has just woken her. It takes a key other than z to go on, so
+// that a z that's held down can't send her back to sleep before the warning has been read.
+pub type Mode = reading_help | awake | asleep | startled | confirming_quit
 
 pub type App {
   pub readonly winter_number: u32,
@@ -32,6 +34,11 @@ pub fn App.act(edit self, action: Action) {
       and words.warning(@game) is none
   }
 
+  // If she lay down with nothing to be warned of, a warning always startles her.
+  claim if action is :sleep and words.warning(old @game) is none and @game.outcome() is none {
+    (@mode is :startled) == (words.warning(@game) is not none)
+  }
+
   @mode = :awake
   before = @game
   @game.play(action) catch refusal {
@@ -45,6 +52,8 @@ pub fn App.act(edit self, action: Action) {
     some(alarm) => @message = "{words.waking(alarm)} {@message}"
     none => @mode = :asleep
   }
+
+  if sleep.is_startling(before, @game) { @mode = :startled }
 }
 
 pub fn App.wake(edit self) { (@mode, @message) = (:awake, "You wake up.") }

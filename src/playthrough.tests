@@ -23,7 +23,7 @@ test "a vole who only waits for the weather to move him starves" {
   expect play_winter(each(0..40), moves_moss: false).outcome() == :starved
 }
 
-// x wakes her after one turn of sleep, and does nothing if she has woken already.
+// x gets her up after one turn of sleep, and does nothing if she's up already.
 table keys_for(action: Action) -> Str {
   :walk(:north) => "k"
   :walk(:east)  => "l"

@@ -26,6 +26,14 @@ pub fn alarm(before: Game, after: Game) -> Alarm? {
   if weather.week_of(after.turn) != weather.week_of(before.turn) { :new_week } else { none }
 }
 
+// Whether a danger began during this turn of sleep, with the winter still going on.
+pub fn is_startling(before: Game, after: Game) -> Bool {
+  after.outcome() is none
+    and ((after.bear.threatens(den.doorstep) and not before.bear.threatens(den.doorstep))
+      or (after.body.is_cold() and not before.body.is_cold())
+      or (after.body.is_starving() and not before.body.is_starving()))
+}
+
 spec fn is_true(reason: Alarm, before: Game, after: Game) -> Bool {
   match reason {
     :game_over => after.outcome() is not none

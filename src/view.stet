@@ -87,7 +87,8 @@ fn messages(app: App) {
       ui.label(warning, style: Style { color: :red, bold: true })
     }
 
-    ui.label(words.hint(app.game), style: prompt)
+    hint = if app.mode is :startled { "Press space to get up." } else { words.hint(app.game) }
+    ui.label(hint, style: prompt)
   }
 }
 
@@ -100,6 +101,11 @@ fn press(edit app: App, key: Key) {
         or (old app.game).outcome() is not none))
   claim if app.mode is :confirming_quit { key is :char('q') }
 
+  // No key takes a turn while she's startled, and z leaves her so.
+  claim if old app.mode is :startled {
+    identical(app.game, old app.game) and (key is not :char('z') or app.mode is :startled)
+  }
+
   is_over = app.game.outcome() is not none
   match (app.mode, key) {
     (:confirming_quit, :char('q')) => ui.quit()
@@ -111,8 +117,9 @@ fn press(edit app: App, key: Key) {
     }
     (:reading_help | :confirming_quit, _) => app.mode = :awake
     (_, :char('?')) => app.mode = :reading_help
-    (:asleep, :char('z')) => {}
+    (:asleep | :startled, :char('z')) => {}
     (:asleep, _) => app.wake()
+    (:startled, _) => app.mode = :awake
     (:awake, :char('n')) if is_over => app.start_over(app.winter_number +% 1)
     (:awake, :char('r')) if is_over => app.start_over(app.winter_number)
     (:awake, _) => if action_for(key) is some(action) { app.act(action) }

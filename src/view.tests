@@ -136,6 +136,20 @@ test "holding z down for five seconds doesn't freeze her" {
   expect app.game.body.warmth == 33
 }
 
+test "once she's startled, any key but z gets her up without taking a turn, and she may sleep again" {
+  var app = App.new(1)
+  app.mode = :awake
+  expect hold_z(edit app, 150, 33ms).contains("Press space to get up.")
+  turn = app.game.turn
+  screen = type_keys(edit app, each(" ", "k", "x"))
+  expect app.game.turn == turn and screen.contains("You're freezing")
+  expect not screen.contains("get up")
+
+  // It's the same cold, so it doesn't startle her again.
+  _ = type_keys(edit app, "zzz")
+  expect app.game.turn == turn + 3
+}
+
 // Whether she's cold, whether she's starving, and whether the door is marked.
 fn dangers(state: Game) -> [Bool; 3] {
   [state.body.warmth < 34, state.body.belly < 100, state.bear.threatens(den.doorstep)]
