@@ -3,6 +3,7 @@
 import ./den
 import ./game { Game }
 import ./robot { Robot }
+import ./seeds { Cache }
 
 fn render(edit session: ui.Session, edit app: App) -> Text {
   session.render((edit provider) => with ui.View = edit provider { show(edit app) }).text()
@@ -71,6 +72,16 @@ test "a stir marks the floor that he'll cover, and the cells that he'll leave" {
   expect not calm.contains("!!") and not calm.contains("//")
   stirring = screen_after(to_west_crack + " ")
   expect stirring.contains("!!") and stirring.contains("//") and stirring.contains("@%")
+}
+
+test "a stir shows which caches he's about to lift off, and which he'll stay on" {
+  var app = App.new(1)
+  lines = type_keys(edit app, " kkk" + "h".repeat(15) + "kkkkkk ").lines()
+  to = app.game.bear.stir?.to else panic("he isn't stirring")
+  (left, kept) = (Cache.north_east.cell, Cache.south_west.cell)
+  expect not to.covers(left) and to.covers(kept)
+  expect lines[left.row + 1].char_list()[left.column * 2] == '/'
+  expect lines[kept.row + 1].char_list()[kept.column * 2] == '1'
 }
 
 test "the caches show their numbers through the bear" { expect screen_after("").count("12") == 4 }
