@@ -47,6 +47,12 @@ fn tile_at(game: Game, cell: Cell, nuisances: [Nuisance]) -> Tile {
   // The cells that he's about to come down on are marked, whatever is on them, and no others are.
   claim (result.glyph == "!!" or result.glyph == "@!") == game.bear.threatens(cell)
 
+  // So are the cells that he's about to lift off.
+  claim (result.glyph == "//" or result.glyph == "@/")
+    == (game.bear.posture.covers(cell)
+      and game.bear.stir is some(stir)
+      and not stir.to.covers(cell))
+
   // The vole is always in sight, and in one place.
   claim (result.glyph == "~@" or result.glyph == "@%" or result.glyph == "@!")
     == (cell == game.vole)
