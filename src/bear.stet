@@ -27,6 +27,11 @@ pub fn Bear.threatens(self, cell: Cell) -> Bool {
   @stir is some(stir) and stir.to.covers(cell) and not @covers(cell)
 }
 
+// Whether he lies on this cell, and is about to lift off it.
+pub fn Bear.is_leaving(self, cell: Cell) -> Bool {
+  @stir is some(stir) and @covers(cell) and not stir.to.covers(cell)
+}
+
 // Whether a vole on the floor can walk clear of the cells that he threatens in this many steps.
 pub fn Bear.is_safety_within(self, steps: Int, from: Cell) -> Bool {
   den.cells.any(cell => {

@@ -54,7 +54,10 @@ fn tile_at(game: Game, cell: Cell, nuisances: [Nuisance]) -> Tile {
       and not stir.to.covers(cell))
 
   // The vole is always in sight, and in one place.
-  claim (result.glyph == "~@" or result.glyph == "@%" or result.glyph == "@!")
+  claim (result.glyph == "~@"
+      or result.glyph == "@%"
+      or result.glyph == "@!"
+      or result.glyph == "@/")
     == (cell == game.vole)
 
   // A cache shows its number, on straw if she can dig there and on earth if he's on it.
@@ -80,14 +83,14 @@ fn tile_at(game: Game, cell: Cell, nuisances: [Nuisance]) -> Tile {
 
   if game.bear.threatens(cell) { return Symbol.threatened.tile() }
 
-  if Crack.all.first_where(crack => crack.cell == cell) is some(crack) {
-    return crack_tile(game, crack)
-  }
-
   part = game.bear.posture.part_at(cell)
   under = if part is some(found) { bear_tile(found) } else { ground_tile(cell) }
-  if part is not none and game.bear.stir is some(stir) and not stir.to.covers(cell) {
+  if game.bear.is_leaving(cell) {
     return Tile { ..Symbol.leaving.tile(), background: under.background }
+  }
+
+  if Crack.all.first_where(crack => crack.cell == cell) is some(crack) {
+    return crack_tile(game, crack)
   }
 
   // His face and the doorstep are landmarks, so nothing blows over them.
@@ -98,7 +101,7 @@ fn tile_at(game: Game, cell: Cell, nuisances: [Nuisance]) -> Tile {
 
 // The vole and the marks hide whatever is under them.
 spec fn is_in_sight(game: Game, cell: Cell) -> Bool {
-  cell != game.vole and not game.bear.threatens(cell)
+  cell != game.vole and not game.bear.threatens(cell) and not game.bear.is_leaving(cell)
 }
 
 fn nuisance_glyph(nuisance: Nuisance) -> Str {
@@ -114,6 +117,10 @@ fn cache_tile(game: Game, cache: Cache) -> Tile {
   glyph = game.seeds.left_in(cache).zero_pad(2)
   if game.bear.threatens(cache.cell) {
     return Tile { ..Symbol.cache.tile(), glyph: Symbol.threatened.glyph, color: palette.danger }
+  }
+
+  if game.bear.is_leaving(cache.cell) {
+    return Tile { ..Symbol.covered_cache.tile(), glyph: Symbol.leaving.glyph }
   }
 
   symbol: Symbol = if game.bear.covers(cache.cell) { :covered_cache } else { :cache }
@@ -141,6 +148,7 @@ table bear_tile(part: Part) -> Tile {
 fn vole_tile(game: Game) -> Tile {
   tile = Symbol.vole.tile()
   if game.bear.threatens(game.vole) { return Tile { ..tile, glyph: "@!", color: palette.danger } }
+  if game.bear.is_leaving(game.vole) { return Tile { ..tile, glyph: "@/" } }
   if game.moss.is_carried { Tile { ..tile, glyph: "@%" } } else { tile }
 }
 

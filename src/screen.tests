@@ -127,10 +127,10 @@ fn check_map(screen: Screen, state: Game, legend: Legend) {
     will_be_covered = (state.bear.stir?.to else state.bear.posture).covers(cell)
     if will_be_covered and not is_covered {
       expect look.glyph == if cell == state.vole { "@!" } else { legend.threatened.glyph }
+    } else if is_covered and not will_be_covered {
+      expect look.glyph == if cell == state.vole { "@/" } else { legend.leaving.glyph }
     } else if legend.symbol_on(state, cell) is some(symbol) {
       expect look == symbol
-    } else if is_covered and not will_be_covered {
-      expect look.glyph == legend.leaving.glyph
     } else if not den.is_floor(cell) {
       expect look.glyph == "▓▓"
     } else {
@@ -334,6 +334,7 @@ fn has_cache(state: Game, is_wanted: fn(Int, Cell) -> Bool) -> Bool {
 test "those winters show her in every kind of trouble, and the caches in every state" {
   set_time_limit(120s)
   expect is_ever(it => it.bear.threatens(it.vole)) and is_ever(it => it.body.bruises == 2)
+  expect is_ever(it => it.bear.is_leaving(it.vole))
   expect is_ever(it => it.body.is_cold()) and is_ever(it => it.body.is_starving())
   expect is_ever(it => it.bear.threatens(den.doorstep) and it.vole == den.nest)
   expect is_ever(it => it.is_door_blocked() and it.vole == den.nest)
@@ -344,6 +345,7 @@ test "those winters show her in every kind of trouble, and the caches in every s
   )
   expect is_ever(it => has_cache(it, (count, _) => count == 0))
   expect is_ever(it => has_cache(it, (count, cell) => count > 0 and it.bear.threatens(cell)))
+  expect is_ever(it => has_cache(it, (count, cell) => count > 0 and it.bear.is_leaving(cell)))
   expect is_ever(it => has_cache(it, (count, cell) => 0 < count < 10 and it.bear.covers(cell)))
   expect is_ever(it => has_cache(it, (count, cell) => 0 < count < 10 and not it.bear.covers(cell)))
 }
