@@ -167,6 +167,12 @@ test "footsteps itch a little, and itches on one cell don't add up" {
   expect game.itches == [Nuisance { kind: :tickle, cell: game.vole, strength: 12 }]
 }
 
+test "footsteps on his back don't tickle him" {
+  var game = Game { ..Game.new(1), vole: Cell { column: 13, row: 4 } }
+  game.play(:walk(:south))
+  expect game.bear.posture.part_at(game.vole) == :back and game.itches == []
+}
+
 test "a footstep doesn't soothe a stronger itch, and itches elsewhere fade as they were" {
   var game = Game { ..Game.new(1), vole: Cell { column: 14, row: 8 } }
   for action in [Action.tickle, :walk(:east), :tickle, :walk(:west)] { game.play(action) }
