@@ -120,6 +120,17 @@ pub fn Game.play(edit self, action: Action) {
         - (if (old self).digs(action, cache) and succeeds { 1 } else { 0 })
   }
 
+  // An itch is an old one that has faded by 1, or is where she has just touched him off his back.
+  claim if succeeds {
+    every itch in @itches {
+      (any had in old @itches { had.cell == itch.cell and had.strength == itch.strength + 1 })
+        or (action is :walk(_) | :tickle
+          and itch.cell == (if @vole == den.nest { den.doorstep } else { @vole })
+          and (old @bear).posture.part_at(itch.cell) is some(part)
+          and part is not :back)
+    }
+  }
+
   // One turn passes, and the forecast holds.
   claim if succeeds { @turn == old @turn + 1 and @winter == old @winter }
 
