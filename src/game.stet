@@ -244,7 +244,9 @@ fn Game.walk(edit self, direction: Direction) {
   if @is_door_blocked() and (next == den.nest or @vole == den.nest) { fail Refusal.door_blocked }
   @vole = next
   if next == den.nest { @seeds.empty_cheeks() }
-  if @bear.covers(next) { @itch(next, footstep_itch) }
+  if @bear.posture.part_at(next) is some(part) and comfort.is_ticklish(part) {
+    @itch(next, footstep_itch)
+  }
 }
 
 // From inside the nest, she can reach whatever is lying on the doorstep.
