@@ -1,5 +1,6 @@
 // Reads the screen as a player would, at each turn of some very different winters, and compares it
 // with the state of the game. What a symbol means is read from the help page.
+import colors { ColorSupport }
 import extra/term_ui as ui
 import extra/tui { Style }
 import ./app { App }
@@ -94,6 +95,16 @@ test "no two symbols look the same" {
   ]
   expect looks.all(look => looks.count(other => other == look) == 1)
   expect looks.all(look => look.style.color != look.style.background)
+}
+
+// Returns what's sent to a terminal that has these colors.
+fn Look.sent(self, support: ColorSupport) -> Text {
+  tui.format_runs([tui.Run { text: @glyph, style: @style }], support)
+}
+
+test "with no colors, a cache that she can dig doesn't look like one that he's on" {
+  legend = Legend.read()
+  expect legend.cache.sent(:no_color) != legend.covered_cache.sent(:no_color)
 }
 
 // Returns the symbol that has to be on a cell, if it has one.
