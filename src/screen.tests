@@ -80,7 +80,8 @@ fn Screen.sample(self, meaning: Str) -> Look {
   panic("the help doesn't explain {meaning}")
 }
 
-test "no two symbols look the same" {
+test "no two symbols look the same, however few colors the terminal has" {
+  support = each(ColorSupport.no_color, :ansi16, :ansi256, :true_color)
   legend = Legend.read()
   looks = [
     legend.vole,
@@ -93,7 +94,7 @@ test "no two symbols look the same" {
     legend.threatened,
     legend.leaving,
   ]
-  expect looks.all(look => looks.count(other => other == look) == 1)
+  expect looks.all(look => looks.count(other => other.sent(support) == look.sent(support)) == 1)
   expect looks.all(look => look.style.color != look.style.background)
 }
 
@@ -235,6 +236,10 @@ fn check_warnings(screen: Screen, state: Game) {
   expect advice_on_leaving == if is_home and is_door_marked { 1 } else { 0 }
   expect said.contains("You're shut in") == (is_home and not can_play(state, :walk(:north)))
   expect not said.contains("…")
+
+  // Colors vary with the terminal, so nothing may be pointed out by one.
+  expect not said.words()
+    .any(word => word is "red" | "green" | "yellow" | "blue" | "brown" | "white")
 }
 
 fn can_play(state: Game, action: Action) -> Bool { after(state, action) is not none }
