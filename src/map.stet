@@ -1,4 +1,4 @@
-// The picture of the den. Markers have glyphs of their own, and don't rely on color alone.
+// The picture of the den. No marker relies on color alone.
 import extra/tui { Color, Frame, Run, Style }
 import ./den { Cell }
 import ./comfort { Nuisance }
@@ -12,9 +12,11 @@ import ./seeds { Cache }
 pub const width = den.columns * 2
 pub const height = den.rows
 
-data Tile { glyph: Text, color: Color, background: Color }
+data Tile { glyph: Text, color: Color, background: Color, is_underlined: Bool = false }
 
-fn Tile.style(self) -> Style { Style { color: @color, background: @background } }
+fn Tile.style(self) -> Style {
+  Style { color: @color, background: @background, underline: @is_underlined }
+}
 
 // The tiles that the help page explains.
 pub table Symbol | glyph: Str | color: Color  | background: Color {
@@ -29,8 +31,9 @@ pub table Symbol | glyph: Str | color: Color  | background: Color {
   leaving        | "//"       | palette.ink   | palette.fur
 }
 
+// Both kinds of cache show a number, so the one that she can dig is underlined.
 fn Symbol.tile(self) -> Tile {
-  Tile { glyph: @glyph, color: @color, background: @background }
+  Tile { glyph: @glyph, color: @color, background: @background, is_underlined: self is :cache }
 }
 
 pub fn sample(symbol: Symbol) -> Run { Run { text: symbol.glyph, style: symbol.tile().style() } }
@@ -60,11 +63,12 @@ fn tile_at(game: Game, cell: Cell, nuisances: [Nuisance]) -> Tile {
       or result.glyph == "@/")
     == (cell == game.vole)
 
-  // A cache shows its number, on straw if she can dig there and on earth if he's on it.
+  // A cache shows its number, underlined on straw if she can dig there, and on earth if he's on it.
   claim every cache: Cache {
     if cell == cache.cell and is_in_sight(game, cell) and game.seeds.left_in(cache) > 0 {
       result.glyph == game.seeds.left_in(cache).zero_pad(2)
         and result.background == if game.bear.covers(cell) { palette.earth } else { palette.straw }
+        and result.is_underlined == not game.bear.covers(cell)
     }
   }
 

@@ -122,7 +122,7 @@ pub fn warning(game: Game) -> Text? {
       and not game.bear.threatens(den.doorstep))
 
   if game.bear.stir is some(stir) and game.bear.threatens(game.vole) {
-    return "He'll be on top of you in {stir.turns_left.with_noun("turn", "turns")}. Get off the red cells!"
+    return "He'll be on top of you in {stir.turns_left.with_noun("turn", "turns")}. Get off the cells marked !!"
   }
 
   if game.body.is_cold() { return "You're freezing. Climb onto the bear." }
