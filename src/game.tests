@@ -1,5 +1,6 @@
 import ./coaxing { Situation }
 import ./errand { Errand, Planner }
+import ./words
 
 // Returns a new game in which she's in the nest and he's like this.
 pub fn at_home_with(sleeper: Bear) -> Game { Game { ..Game.new(1), bear: sleeper } }
@@ -148,6 +149,13 @@ test "spring ends the game" {
   game.play(:wait)
   expect game.outcome() == :spring
   expect game.play(:wait) fails :game_over
+}
+
+test "the seeds that she has saved at spring include those in her cheeks" {
+  var game = Game { ..Game.new(1), turn: weather.spring - 1, vole: den.doorstep }
+  for _ in 0..2 { game.seeds.dig(:north_west) }
+  game.play(:wait)
+  expect game.seeds.cheeks == 2 and words.ending(game, :spring).contains("You saved 6 seeds")
 }
 
 test "tickling his nose makes him move, and the itch fades" {

@@ -98,6 +98,11 @@ test "no two symbols look the same, however few colors the terminal has" {
   expect looks.all(look => look.style.color != look.style.background)
 }
 
+test "the floor that he's about to cover is red" {
+  legend = Legend.read()
+  expect legend.threatened.style.background == tui.Color.numbered(124)
+}
+
 // Returns what's sent to a terminal that has these colors.
 fn Look.sent(self, support: ColorSupport) -> Text {
   tui.format_runs([tui.Run { text: @glyph, style: @style }], support)
@@ -139,6 +144,13 @@ fn check_map(screen: Screen, state: Game, legend: Legend) {
     will_be_covered = (state.bear.stir?.to else state.bear.posture).covers(cell)
     if will_be_covered and not is_covered {
       expect look.glyph == if cell == state.vole { "@!" } else { legend.threatened.glyph }
+
+      // The vole and a cache keep their own backgrounds.
+      if cell == state.vole or has_cache(state, (count, at) => count > 0 and at == cell) {
+        expect look.style.color == legend.threatened.style.background
+      } else {
+        expect look == legend.threatened
+      }
     } else if is_covered and not will_be_covered {
       expect look.glyph == if cell == state.vole { "@/" } else { legend.leaving.glyph }
     } else if legend.symbol_on(state, cell) is some(symbol) {
@@ -159,10 +171,13 @@ fn plain_glyphs(state: Game, cell: Cell, nuisances: [Nuisance]) -> List<Str> {
   if part == :nose { return ["▜▛"] }
   if cell != den.doorstep
       and nuisances.filter(it => it.cell == cell).max_by(it => it.strength) is some(worst) {
-    return match worst.kind {
-      :draft => ["≈≈", "~~", "~ "]
-      :drip => ["',"]
-      :tickle => ["**", "''"]
+    return match (worst.kind, worst.strength) {
+      (:draft, 1 | 2) => ["~ "]
+      (:draft, 3 | 4) => ["~~"]
+      (:draft, _) => ["≈≈"]
+      (:drip, _) => ["',"]
+      (:tickle, 1 | 2) => ["''"]
+      (:tickle, _) => ["**"]
     }
   }
 
@@ -296,6 +311,9 @@ fn check_ending(screen: Screen, state: Game) {
     :starved => "You starved in week {week}."
     :squashed => "once too often, in week {week}."
   })
+
+  expect screen.look(0, den.rows + 1).style.color
+    == if state.outcome() == :spring { :green } else { :red }
 }
 
 // Plays a winter carelessly, so that she gets into trouble, and passes on each moment of it.
