@@ -158,6 +158,9 @@ pub fn Game.play(edit self, action: Action) {
     @body.belly > 0 and (@seeds.eaten == old @seeds.eaten + 1 or @body.belly + 45 > 300)
   }
 
+  // Whatever she carries in goes into the nest's store.
+  claim if @vole == den.nest and old @vole != den.nest { @seeds.cheeks == 0 }
+
   // The nest's store can't be reached from outside it.
   claim if @vole != den.nest { @seeds.pantry == old @seeds.pantry }
 

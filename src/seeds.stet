@@ -28,7 +28,7 @@ pub type Seeds {
   pub readonly pantry: Count,
   pub readonly eaten: Count,
 }
-  claim @buried[0] + @buried[1] + @buried[2] + @buried[3] + @cheeks + @pantry + @eaten == total
+  claim @buried[0] + @buried[1] + @buried[2] + @buried[3] + @cheeks + @pantry + @eaten == 52
   claim @cheeks <= cheek_room
 
 pub fn Seeds.new() -> Seeds {

@@ -101,6 +101,11 @@ fn press(edit app: App, key: Key) {
         or (old app.game).outcome() is not none))
   claim if app.mode is :confirming_quit { key is :char('q') }
 
+  // No other key throws that winter away.
+  claim if (old app.game).outcome() is none {
+    app.game.winter == old app.game.winter and app.game.turn >= old app.game.turn
+  }
+
   // No key takes a turn while she's startled, and z leaves her so.
   claim if old app.mode is :startled {
     identical(app.game, old app.game) and (key is not :char('z') or app.mode is :startled)

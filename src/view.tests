@@ -252,6 +252,16 @@ test quits {
   " k{".".repeat(100)}", "q" => true
 }
 
+test "the question about quitting is shown, and no time passes behind it or the help" {
+  (keys, shown) = each(("q", "Press q again to quit"), ("?", "Press space to go on."))
+  var app = App.new(1), session = ui.Session.new((80, 24))
+  session.send_keys(each(" k", " z") + keys)
+  for _ in 0..5 {
+    expect render(edit session, edit app).contains(shown) and app.game.turn == 1
+    session.advance(sleeping_turn)
+  }
+}
+
 test "a screen that's too small asks before quitting, and she can stay" {
   var app = App.new(1), session = ui.Session.new((40, 10))
   app.act(:wait)
