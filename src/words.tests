@@ -9,6 +9,30 @@ test "he complains of the worst thing first" {
   ]
 }
 
+// Returns how much each complaint that he could have bothers him.
+fn bother_by_complaint(state: Game) -> Map<Text, Int> {
+  var found = Map<Text, Int>()
+  for nuisance in state.nuisances() {
+    part = state.bear.posture.part_at(nuisance.cell) else continue
+    place = if ["brow", "eye", "muzzle"].has(part.name) { "face" } else { part.name }
+    found.get_or_insert("{nuisance.kind.name} on his {place}", 0) += nuisance.strength
+      * comfort.sensitivity(part, nuisance.kind)
+  }
+
+  found
+}
+
+test "all through a winter, he complains of just what bothers him, from the worst down" {
+  var state = Game.new(each(0, 1)), player = Robot {}
+  while state.outcome() is none {
+    bothers = bother_by_complaint(state)
+    said = complaints(state)
+      .map(complaint => bothers.get(complaint.lower_ascii()) else panic("nothing is a {complaint}"))
+    expect said == bothers.values().filter(bother => bother > 0).sorted().reversed()
+    state.play(player.choose(state))
+  }
+}
+
 test "she's only advised to sleep while that's wise" {
   var state = Game.new(1)
   expect hint(state).contains("Press z")
