@@ -210,6 +210,22 @@ test "however long z is held down, she sleeps just until the next danger begins"
   expect met.size == 3
 }
 
+test "each danger startles her as it begins, even while she's sleeping through another" {
+  var while_in_danger = 0
+  for start in List.filled_by(8, number => number).flat_map(number => homecomings(number)) {
+    var app = copy start
+    while app.game.outcome() is none {
+      had = dangers(app.game)
+      app.act(:sleep)
+      is_new = List.filled_by(3, at => dangers(app.game)[at] and not had[at]).has(true)
+      expect (app.mode is :startled) == (is_new and app.game.outcome() is none)
+      if is_new and had.has(true) { while_in_danger += 1 }
+    }
+  }
+
+  expect while_in_danger > 0
+}
+
 test "she can only sleep in the nest" {
   expect screen_after("kz").contains("only sleep in your nest")
 }
