@@ -4,7 +4,8 @@
 - SPEC.md doesn't say how the game ends. Here the vole wins by living until spring, and loses by freezing, starving or being squashed three times.
 - It doesn't say whether the bear may change his mind while he stirs. Here he can't, so that his warning is always true. His choice is the most comfortable one at the moment when he starts to stir.
 - She can walk over him, so what blocks the way to the nest? Here it's his lying on the doorstep, which she can't squeeze under from either side.
-- Does rule 7 have to hold for a vole who's already hungry or cold? Here it's taken to be about one who sets out warm and fed. The longest errands that the tests find take about 100 turns, which is a whole belly, so a hungry vole can starve before he's off the cache that she chose.
+- Does rule 7 have to hold for a vole who's already hungry or cold? Here it's taken to be about one who sets out warm and fed. The longest errands that the tests find take about 100 turns, which is a whole belly, so a hungry vole can starve before he's off the cache that she chose. In still air, the search finds no way in 18 of 1,718 cases on two thirds of a belly, and in 743 on one third. The alternative is a bigger belly or a smaller den.
+- Should being shut in the nest ever be for good? Here it can be. Of the 116 ways that he can rest across the door in still air, tickling frees her from 30, and in 83 no change of weather moves him, nor any two. She then has only what's in the nest, and sleeps until spring or starves. The alternative is a way out, such as a back that can be tickled from the nest.
 
 ## Rules that must always hold
 1. The bear always chooses the most comfortable neighboring posture that fits the den, and stays put if none is better than the one he's in.
@@ -25,6 +26,7 @@
 - Her cheeks hold six seeds, and are emptied when she enters the nest. She eats by herself whenever she has room, from her cheeks or, in the nest, from its store.
 - A seed lasts 15 turns awake or 45 asleep, and a full belly 100 turns awake.
 - Drafts and drips chill her. The nest only slows the cold, so she stays warm there only if he lies within three cells.
+- While he stirs, a mark hides the crack or the cache's number that's under it. On her own cell it's `@!` or `@/`, which hides her moss.
 - She's woken by cold, hunger, eating the nest's last seed, a new week, a stir that threatens the door, or any key but `z`. When the cold, the hunger or the stir has only just begun, it takes a key other than `z` to get up, and that takes no turn. After that, each `z` sleeps for one turn while the danger lasts.
 - Shut in the nest, she can tickle the part of him on the doorstep, unless that's his back. Otherwise she has to hope that the weather moves him.
 - While he's about to block the door, she's advised to leave the nest only if she can still do it unhurt.
