@@ -250,6 +250,7 @@ fn check_warnings(screen: Screen, state: Game) {
   advice_on_leaving = ["Get out now", "too late to get out"].count(advice => said.contains(advice))
   expect advice_on_leaving == if is_home and is_door_marked { 1 } else { 0 }
   expect said.contains("You're shut in") == (is_home and not can_play(state, :walk(:north)))
+  expect said.contains("Press t") == (is_home and can_play(state, :tickle))
   expect not said.contains("…")
 
   // Colors vary with the terminal, so nothing may be pointed out by one.
