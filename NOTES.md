@@ -1,22 +1,20 @@
 # Notes
 
 ## Open questions
-- SPEC.md doesn't say how the game ends. Here the vole wins by living until spring, and loses by freezing, starving or being squashed three times.
-- It doesn't say whether the bear may change his mind while he stirs. Here he can't, so that his warning is always true. His choice is the most comfortable one at the moment when he starts to stir.
-- She can walk over him, so what blocks the way to the nest? Here it's his lying on the doorstep, which she can't squeeze under from either side.
-- Does rule 7 have to hold for a vole who's already hungry or cold? Here it's taken to be about one who sets out warm and fed. The longest errands that the tests find take about 100 turns, which is a whole belly, so a hungry vole can starve before he's off the cache that she chose. In still air, the search finds no way in 18 of 1,718 cases on two thirds of a belly, and in 743 on one third. The alternative is a bigger belly or a smaller den.
 - Should being shut in the nest ever be for good? Here it can be. Of the 116 ways that he can rest across the door in still air, tickling frees her from 30, and in 83 no change of weather moves him, nor any two. She then has only what's in the nest, and sleeps until spring or starves. The alternative is a way out, such as a back that can be tickled from the nest.
 
 ## Rules that must always hold
 1. The bear always chooses the most comfortable neighboring posture that fits the den, and stays put if none is better than the one he's in.
-2. He never moves without stirring for five turns first, and he then covers exactly the cells that he showed.
+2. He never moves without stirring for five turns first, and he then covers exactly the cells that he showed. He chooses as he starts to stir, and can't change his mind.
 3. I'm only squashed on a cell that was marked, and I always had time to get off it.
 4. Buried seeds stay in place, in the same numbers, until they're uncovered. No seed or tuft of moss ever appears or vanishes.
 5. Only the bear warms me.
-6. I can't get into or out of the nest while he lies on its doorstep.
-7. So long as I'm not shut in the nest, moving moss can always coax him off any cache, and off the doorstep.
+6. I can walk over him, but I can't get into or out of the nest while he lies on its doorstep.
+7. So long as I'm not shut in the nest, and set out warm and fed, moving moss can always coax him off any cache, and off the doorstep.
 
 ## Other rules
+- She wins by living until spring, and loses by freezing, starving or being squashed three times.
+- The longest errands take about 100 turns, which is a whole belly, so a vole who sets out hungry can starve before he's off the cache that she chose.
 - A week is 100 turns. The first is still and the last a thaw. A wind lengthens the drafts from its own wall, and a thaw doubles the drips.
 - Neighboring postures are a shuffle of two cells, a roll between his side and his back or a curl, and turning around while curled. Ties go to shuffles (north, east, south, west), then rolls, then turning.
 - He dislikes lying away from the middle of the den, and being curled, so he drifts back when left in peace. His nose and ears mind nuisances most, and his back least.
