@@ -319,3 +319,15 @@ test "a screen that's too small stops the game" {
   _ = render(edit session, edit app)
   expect app.game.turn == if columns >= 80 and rows >= 24 { 1 } else { 0 }
 }
+
+// These keys move the moss in winter 1 so that he comes down across the door just behind her.
+fn shut_in_by_his_back() -> Text {
+  "{"k".repeat(16)}lll {"j".repeat(8)}h kk{"l".repeat(8)}  {"h".repeat(10)}{"j".repeat(10)}."
+}
+
+test "shut in by his back, she can get out by pressing t" {
+  shut_in = game_after(shut_in_by_his_back())
+  expect shut_in.turn == 63 and shut_in.vole == den.nest
+  expect shut_in.bear.posture.part_at(den.doorstep) == :back
+  expect game_after(shut_in_by_his_back() + "t.....k").vole == den.doorstep
+}
