@@ -50,3 +50,9 @@ pub fn every_stir() -> List<Bear> {
 
   found
 }
+
+// He lies across the door in each way that fits, and is still or at each turn of each stir.
+pub fn every_way_across_the_door() -> List<Bear> {
+  still = coaxing.fitting_postures().map(lying => Bear.new(lying))
+  (still + every_stir()).filter(sleeper => sleeper.covers(den.doorstep))
+}

@@ -30,11 +30,16 @@ pub fn Situation.after_working(self, crack: Crack, outside: Weather) -> Situatio
   Situation { lying: @lying, open }.settled(outside)
 }
 
+// Returns the cracks that are open, for each way that the moss can be.
+pub fn openings() -> List<List<Crack>> {
+  List
+    .filled_by(256, bits => Crack.all.filter(crack => ((bits >> Int(crack)) & 1) == 1))
+    .filter(open => open.size is 3 | 4)
+}
+
 pub fn resting_situations(outside: Weather) -> Set<Situation> {
   var found = Set<Situation>()
-  for bits in 0..256 {
-    open = Crack.all.filter(crack => ((bits >> Int(crack)) & 1) == 1)
-    if open.size is not 3 | 4 { continue }
+  for open in openings() {
     for lying in fitting_postures() { found.add(Situation { lying, open }.settled(outside)) }
   }
 

@@ -1,5 +1,6 @@
 import ./coaxing { Situation }
 import ./errand { Errand, Planner }
+import ./robot
 import ./words
 
 // Returns a new game in which she's in the nest and he's like this.
@@ -300,4 +301,60 @@ test "she can still do it if the weather turns while she's on her way" {
   planner = Planner.new(job, start.winter.by_week[week])
   sample = situations_that_need(job, start.weather()).chunks(5).map(five => five[0])
   expect sample.filter(from => not can_do(job, planner, from, start)) == []
+}
+
+// She presses t until the door is clear, for 40 turns at most, and then leaves at once. Returns
+// whether she's outside and unhurt when he next lies still.
+fn can_break_out(start: Game) -> Bool {
+  var state = start
+  while state.is_door_blocked() {
+    if state.turn == start.turn + 40 or state.refusal_of(:tickle) is not none { return false }
+  }
+
+  state.play(:walk(:north))
+  while state.bear.stir is not none { state.play(robot.with_care(state, :wait)) }
+  state.vole != den.nest and state.body.bruises == 0
+}
+
+test "however she's shut in, t gets him off the door in 40 turns, and she gets clear unhurt" {
+  set_time_limit(120s)
+  start = in_week_of(each(Weather.all))
+
+  // A stir that has only just begun holds him up the longest.
+  sleepers = bear.every_way_across_the_door().filter(it => it.stir?.turns_left is none | some(5))
+  expect sleepers.size > 40 and coaxing.openings().size == 126
+  for open in coaxing.openings() {
+    moss = moss_leaving(open)
+    expect sleepers.filter(it => not can_break_out(Game { ..start, bear: it, moss })) == []
+  }
+}
+
+type Itch {
+  column: Int where 1 <= it <= 26,
+  row: Int where 5 <= it <= 16,
+  strength: Int where 1 <= it <= 12,
+}
+
+// She's shut in this many turns before a week begins, with the moss in one of its 126 ways.
+type Plight {
+  week: Int where 1 <= it <= 9,
+  turns_before: Int where 1 <= it <= 40,
+  opening: Int where 0 <= it <= 125,
+  itches: List<Itch>,
+}
+
+test "she can still break out if he itches, and the weather turns" (winter: u32, plight: Plight) {
+  var start = Game {
+    ..Game.new(winter),
+    turn: plight.week * 100 - plight.turns_before,
+    moss: moss_leaving(coaxing.openings()[plight.opening]),
+  }
+
+  for itch in plight.itches {
+    start.itch(Cell { column: itch.column, row: itch.row }, itch.strength)
+  }
+
+  expect bear.every_way_across_the_door()
+      .filter(it => not can_break_out(Game { ..start, bear: it }))
+    == []
 }
