@@ -1,16 +1,17 @@
 # Notes
 
 ## Open questions
-- Should being shut in the nest ever be for good? Here it can be. Of the 116 ways that he can rest across the door in still air, tickling frees her from 30, and in 83 no change of weather moves him, nor any two. She then has only what's in the nest, and sleeps until spring or starves. The alternative is a way out, such as a back that can be tickled from the nest.
+None.
 
 ## Rules that must always hold
-1. The bear always chooses the most comfortable neighboring posture that fits the den, and stays put if none is better than the one he's in.
+1. Sore or not, the bear always chooses the most comfortable neighboring posture that fits the den, and stays put if none is better than the one he's in.
 2. He never moves without stirring for five turns first, and he then covers exactly the cells that he showed. He chooses as he starts to stir, and can't change his mind.
 3. I'm only squashed on a cell that was marked, and I always had time to get off it.
 4. Buried seeds stay in place, in the same numbers, until they're uncovered. No seed or tuft of moss ever appears or vanishes.
 5. Only the bear warms me.
 6. I can walk over him, but I can't get into or out of the nest while he lies on its doorstep.
 7. So long as I'm not shut in the nest, and set out warm and fed, moving moss can always coax him off any cache, and off the doorstep.
+8. If I'm shut in and keep nipping, he's off the doorstep within 40 turns, however he lies and whatever the moss and the weather. If I then leave at once, I can get clear unhurt.
 
 ## Other rules
 - She wins by living until spring, and loses by freezing, starving or being squashed three times.
@@ -26,6 +27,7 @@
 - Drafts and drips chill her. The nest only slows the cold, so she stays warm there only if he lies within three cells.
 - While he stirs, a mark hides the crack or the cache's number that's under it. On her own cell it's `@!` or `@/`, which hides her moss.
 - She's woken by cold, hunger, eating the nest's last seed, a new week, a stir that threatens the door, or any key but `z`. When the cold, the hunger or the stir has only just begun, it takes a key other than `z` to get up, and that takes no turn. After that, each `z` sleeps for one turn while the danger lasts.
-- Shut in the nest, she can tickle the part of him on the doorstep, unless that's his back. Otherwise she has to hope that the weather moves him.
+- While she's shut in the nest, `t` nips whichever part of him is on the doorstep, even his back. A nip takes one turn awake and leaves no itch. She's told to nip him until he's about to lift off the doorstep, and then to leave as soon as he does.
+- Each nip adds 10 to his soreness, which counts in full against every posture that covers the doorstep, and no other. It doesn't fade, and is gone once he has moved clear, so he may well come back. A nip during a stir counts, but doesn't change that stir.
 - While he's about to block the door, she's advised to leave the nest only if she can still do it unhurt.
 - A refused action takes no turn. Quitting a winter that's under way takes a second `q`. The game pauses while the terminal is too small, and only quitting works then.

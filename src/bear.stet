@@ -4,15 +4,21 @@ import ./den { Cell }
 import ./posture { Posture }
 
 pub const stir_turns = 5
+const soreness_per_nip = 10
 
 pub type Countdown = Int where 1 <= it <= stir_turns
 
 // The vole gets `turns_left` more actions before he moves.
 pub data Stir { to: Posture, turns_left: Countdown }
 
-pub type Bear { pub readonly posture: Posture, pub readonly stir: Stir? = none }
+pub type Bear {
+  pub readonly posture: Posture,
+  pub readonly stir: Stir? = none,
+  pub readonly soreness: Size = 0,
+}
   claim @posture.fits()
   claim if @stir is some(stir) { stir.to.fits() }
+  claim @soreness == 0 or @posture.covers(den.doorstep)
 
 pub fn Bear.new(lying: Posture) -> Bear {
   require lying.fits()
@@ -41,11 +47,19 @@ pub fn Bear.is_safety_within(self, steps: Int, from: Cell) -> Bool {
   })
 }
 
+// She nips whichever part of him is on the doorstep.
+pub fn Bear.nip(edit self) {
+  require @covers(den.doorstep)
+
+  @soreness += soreness_per_nip
+}
+
 pub fn Bear.pass_turn(edit self, nuisances: [Nuisance]) {
-  claim follows(old self, self, nuisances)
+  claim follows(old self, self, nuisances, old @soreness)
 
   stir = @stir else {
-    @stir = comfort.choose(@posture, nuisances).map(to => Stir { to, turns_left: stir_turns })
+    @stir =
+      comfort.choose(@posture, nuisances, @soreness).map(to => Stir { to, turns_left: stir_turns })
     return
   }
 
@@ -53,18 +67,19 @@ pub fn Bear.pass_turn(edit self, nuisances: [Nuisance]) {
     @stir = Stir { ..stir, turns_left: stir.turns_left - 1 }
   } else {
     (@posture, @stir) = (stir.to, none)
+    if not stir.to.covers(den.doorstep) { @soreness = 0 }
   }
 }
 
-// All that he may do in one turn. Once he has shown a posture, nothing changes his mind or hurries
-// him.
-pub spec fn follows(before: Bear, after: Bear, nuisances: [Nuisance]) -> Bool {
+// All that he may do in a turn for which he's this sore. Once he has shown a posture, nothing
+// changes his mind or hurries him.
+pub spec fn follows(before: Bear, after: Bear, nuisances: [Nuisance], soreness: Size) -> Bool {
   match (before.stir, after.stir) {
-    (none, none) =>
-      after.posture == before.posture and comfort.choose(before.posture, nuisances) is none
+    (none, none) => after.posture == before.posture
+      and comfort.choose(before.posture, nuisances, soreness) is none
     (none, some(begun)) => after.posture == before.posture
       and begun.turns_left == 5
-      and comfort.choose(before.posture, nuisances) == begun.to
+      and comfort.choose(before.posture, nuisances, soreness) == begun.to
     (some(shown), some(still)) => after.posture == before.posture
       and still.to == shown.to
       and still.turns_left == shown.turns_left - 1

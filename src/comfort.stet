@@ -46,17 +46,19 @@ pub fn Nuisance.bother(self, lying: Posture) -> Int {
   @strength * sensitivity(part, @kind)
 }
 
-pub fn discomfort(lying: Posture, nuisances: [Nuisance]) -> Int {
+// Soreness from her nips counts in full for as long as any part of him is on the doorstep.
+pub fn discomfort(lying: Posture, nuisances: [Nuisance], soreness: Size = 0) -> Int {
   ache = (lying.across.abs() + lying.down.abs()) * ache_per_shuffle
-  ache + cramp(lying.pose) + nuisances.sum(nuisance => nuisance.bother(lying))
+  sting = if lying.covers(den.doorstep) { soreness } else { 0 }
+  ache + cramp(lying.pose) + sting + nuisances.sum(nuisance => nuisance.bother(lying))
 }
 
 // Returns the posture that he'd move to, or none if he'd stay as he is.
-pub fn choose(from: Posture, nuisances: [Nuisance]) -> Posture? {
+pub fn choose(from: Posture, nuisances: [Nuisance], soreness: Size = 0) -> Posture? {
   // No neighbor that fits is more comfortable than where he ends up.
   claim every other: Posture {
     if posture.is_one_move(from, other) and other.fits() {
-      discomfort(result else from, nuisances) <= discomfort(other, nuisances)
+      discomfort(result else from, nuisances, soreness) <= discomfort(other, nuisances, soreness)
     }
   }
 
@@ -64,7 +66,7 @@ pub fn choose(from: Posture, nuisances: [Nuisance]) -> Posture? {
   claim if result is some(to) {
     posture.is_one_move(from, to)
       and to.fits()
-      and discomfort(to, nuisances) < discomfort(from, nuisances)
+      and discomfort(to, nuisances, soreness) < discomfort(from, nuisances, soreness)
   }
 
   // Ties go to shuffles (north, east, south, west), then rolls, then turning.
@@ -72,15 +74,15 @@ pub fn choose(from: Posture, nuisances: [Nuisance]) -> Posture? {
     every other: Posture {
       if posture.is_one_move(from, other)
           and other.fits()
-          and discomfort(other, nuisances) == discomfort(to, nuisances) {
+          and discomfort(other, nuisances, soreness) == discomfort(to, nuisances, soreness) {
         posture.tie_rank(from, to) <= posture.tie_rank(from, other)
       }
     }
   }
 
-  var best: Posture? = none, least = discomfort(from, nuisances)
+  var best: Posture? = none, least = discomfort(from, nuisances, soreness)
   for other in from.neighbors() {
-    felt = discomfort(other, nuisances)
+    felt = discomfort(other, nuisances, soreness)
     if felt < least and other.fits() { (best, least) = (other, felt) }
   }
 

@@ -1,3 +1,5 @@
+import ./coaxing
+
 fn on(part: Part, kind: Kind, strength: Strength) -> Nuisance {
   cell = den.cells.first_where(cell => posture.first.part_at(cell) == part)
     else panic("he has no {part}")
@@ -44,4 +46,12 @@ test "curled up, he turns around if only that relieves him" {
     .filter(cell => turned.part_at(cell) is none | some(:back))
     .map(cell => Nuisance { kind: :tickle, cell, strength: 30 })
   expect choose(from, nuisances) == turned
+}
+
+test "soreness counts in full against each posture that covers the doorstep, and no other" {
+  nuisances = [on(:nose, :draft, 5)]
+  for lying in coaxing.fitting_postures() {
+    expect discomfort(lying, nuisances, 70) - discomfort(lying, nuisances)
+      == if lying.covers(den.doorstep) { 70 } else { 0 }
+  }
 }

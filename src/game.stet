@@ -8,7 +8,7 @@ import ./posture
 import ./seeds { Cache, Seeds }
 import ./weather { Weather, Winter }
 
-// `work` digs at a cache, or moves the moss at a crack.
+// `work` digs at a cache, or moves the moss at a crack. `tickle` is a nip while she's shut in.
 pub type Action = walk(Direction) | work | tickle | wait | sleep
 
 // Why an action can't be taken. A refused action doesn't use up a turn.
@@ -63,6 +63,8 @@ pub fn Game.new(seed: u32) -> Game {
 }
 
 pub fn Game.is_door_blocked(self) -> Bool { @bear.covers(den.doorstep) }
+
+pub fn Game.is_shut_in(self) -> Bool { @vole == den.nest and @is_door_blocked() }
 
 pub fn Game.weather(self) -> Weather { @winter.on_turn(@turn) }
 
@@ -125,7 +127,7 @@ pub fn Game.play(edit self, action: Action) {
     every itch in @itches {
       (any had in old @itches { had.cell == itch.cell and had.strength == itch.strength + 1 })
         or (action is :walk(_) | :tickle
-          and itch.cell == (if @vole == den.nest { den.doorstep } else { @vole })
+          and itch.cell == @vole
           and (old @bear).posture.part_at(itch.cell) is some(part)
           and part is not :back)
     }
@@ -134,8 +136,17 @@ pub fn Game.play(edit self, action: Action) {
   // One turn passes, and the forecast holds.
   claim if succeeds { @turn == old @turn + 1 and @winter == old @winter }
 
-  // The bear answers to the open cracks, the weather and the itches, and keeps to his warnings.
-  claim if succeeds { bear.follows(old @bear, @bear, @all_that_bothers()) }
+  // Each nip makes him sorer by 10, and that lasts just until he's clear of the doorstep.
+  spec is_nip = action is :tickle and old @vole == den.nest
+  spec soreness = old @bear.soreness + (if is_nip { 10 } else { 0 })
+  claim if succeeds {
+    @bear.soreness == if @bear.covers(den.doorstep) { soreness } else { 0 }
+  }
+
+  // He answers to that, the open cracks, the weather and the itches, and keeps to his warnings.
+  claim if succeeds {
+    bear.follows(old @bear, @bear, @all_that_bothers(), soreness)
+  }
 
   // She's hurt only by ending the last turn of a stir on a cell that was marked.
   claim if succeeds {
@@ -171,7 +182,7 @@ pub fn Game.play(edit self, action: Action) {
   match action {
     :walk(direction) => @walk(direction)
     :work => if seeds.cache_at(@vole) is some(cache) { @dig(cache) } else { @move_moss() }
-    :tickle => @tickle()
+    :tickle => if @is_shut_in() { @bear.nip() } else { @tickle() }
     :wait => {}
     :sleep => if @vole != den.nest { fail Refusal.not_in_nest }
   }
@@ -222,9 +233,11 @@ pub spec fn Game.allows(self, action: Action) -> Bool {
       or (any crack: Crack {
         @reaches(crack) and @moss.plugs_up(crack) != @moss.is_carried
       })
-    :tickle => @bear.posture.part_at(if @vole == den.nest { den.doorstep } else { @vole })
-        is some(part)
-      and part is not :back
+    :tickle => if @vole == den.nest {
+      @bear.covers(den.doorstep)
+    } else {
+      @bear.posture.part_at(@vole) is some(part) and part is not :back
+    }
     :wait => true
     :sleep => @vole == den.nest
   }
@@ -252,12 +265,10 @@ fn Game.walk(edit self, direction: Direction) {
   }
 }
 
-// From inside the nest, she can reach whatever is lying on the doorstep.
 fn Game.tickle(edit self) {
-  cell = if @vole == den.nest { den.doorstep } else { @vole }
-  part = @bear.posture.part_at(cell) else fail Refusal.nothing_to_tickle
+  part = @bear.posture.part_at(@vole) else fail Refusal.nothing_to_tickle
   if not comfort.is_ticklish(part) { fail Refusal.not_ticklish }
-  @itch(cell, tickle_itch)
+  @itch(@vole, tickle_itch)
 }
 
 // Itches on one cell don't add up, so there's a limit to what tickling can do without moss.

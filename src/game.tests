@@ -195,11 +195,30 @@ test "she can't tickle the floor or his back" {
   expect game.play(:tickle) fails :not_ticklish
 }
 
-test "shut in the nest, she can tickle the paw that's on the doorstep" {
+test "a nip at the paw that's on the doorstep takes a turn awake, and leaves no itch" {
   var game = Game { ..Game.new(1), bear: Bear.new(posture.Posture { pose: :paws_south, down: 1 }) }
   expect game.is_door_blocked()
   game.play(:tickle)
-  expect game.itches.map(itch => itch.cell) == [den.doorstep]
+  expect game.bear.soreness == 10 and game.itches == []
+  expect game.turn == 1 and game.body.belly == 297
+}
+
+test "on top of him at the doorstep, she tickles and doesn't nip" {
+  lying = posture.Posture { pose: each(:paws_south, :paws_north), down: 1 }
+  var game = Game { ..at_home_with(Bear.new(lying)), vole: den.doorstep }
+  is_paw = lying.pose is :paws_south
+  expect game.refusal_of(:tickle) == if is_paw { none } else { some(Refusal.not_ticklish) }
+  expect game.bear.soreness == 0 and game.itches.size == if is_paw { 1 } else { 0 }
+}
+
+test "a nip during a stir counts but doesn't change it, and he's sore until he's off the doorstep" {
+  for sleeper in bear.every_way_across_the_door() {
+    stir = sleeper.stir else continue
+    var game = at_home_with(sleeper)
+    for _ in 0..stir.turns_left { game.play(:tickle) }
+    expect game.bear.posture == stir.to
+    expect game.bear.soreness == if game.is_door_blocked() { 10 * stir.turns_left } else { 0 }
+  }
 }
 
 // Returns a new game that's at the first turn of a week with this weather.

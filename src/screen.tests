@@ -249,8 +249,12 @@ fn check_warnings(screen: Screen, state: Game) {
   is_home = state.vole == den.nest
   advice_on_leaving = ["Get out now", "too late to get out"].count(advice => said.contains(advice))
   expect advice_on_leaving == if is_home and is_door_marked { 1 } else { 0 }
-  expect said.contains("You're shut in") == (is_home and not can_play(state, :walk(:north)))
-  expect said.contains("Press t") == (is_home and can_play(state, :tickle))
+  is_shut_in = is_home and not can_play(state, :walk(:north))
+  is_door_clearing = screen.look_at(den.doorstep).glyph == "//"
+  expect (is_home and can_play(state, :tickle)) == is_shut_in
+  expect said.contains("You're shut in") == (is_shut_in and not is_door_clearing)
+  expect said.contains("Press t") == (is_shut_in and not is_door_clearing)
+  expect said.contains("about to move off your door") == (is_shut_in and is_door_clearing)
   expect not said.contains("…")
 
   // Colors vary with the terminal, so nothing may be pointed out by one.

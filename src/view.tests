@@ -1,5 +1,6 @@
 // A Session runs the view with no terminal.
 
+import ./comfort
 import ./den
 import ./game { Game }
 import ./robot { Robot }
@@ -329,5 +330,43 @@ test "shut in by his back, she can get out by pressing t" {
   shut_in = game_after(shut_in_by_his_back())
   expect shut_in.turn == 63 and shut_in.vole == den.nest
   expect shut_in.bear.posture.part_at(den.doorstep) == :back
+  expect screen_after(shut_in_by_his_back())
+    .contains("You're shut in. Press t to nip him until he moves, or z to sleep.")
   expect game_after(shut_in_by_his_back() + "t.....k").vole == den.doorstep
+}
+
+test "one nip gets his back off the door, and she's clear before he comes back" {
+  var app = App.new(1)
+  nipped = type_keys(edit app, " " + shut_in_by_his_back() + "t")
+  expect nipped.contains("Moves in 5")
+  expect nipped.contains("He's about to move off your door. Leave as soon as he does.")
+  moved = type_keys(edit app, ".....")
+  expect moved.contains("Flat on his back") and not app.game.is_door_blocked()
+  _ = type_keys(edit app, "k")
+  expect app.game.bear.threatens(den.doorstep) and app.game.bear.stir?.turns_left == 5
+  _ = type_keys(edit app, "kkkkk")
+  expect app.game.is_door_blocked() and app.game.body.bruises == 0
+}
+
+fn shut_in_by_his_paw() -> Text { "{"k".repeat(16)}lll {"j".repeat(15)}hh hj..." }
+
+test "it takes three nips to outweigh a discomfort of 25, however long she waits between them" {
+  var app = App.new(1)
+  _ = type_keys(edit app, " " + shut_in_by_his_paw())
+  start = app.game
+  expect start.is_shut_in() and start.bear.posture.part_at(den.doorstep) == :paw
+  for key in ("tt" + ".".repeat(each(0, 20))).chars {
+    _ = type_keys(edit app, "{key}")
+    expect app.game.bear.posture == start.bear.posture and app.game.bear.stir is none
+  }
+
+  expect type_keys(edit app, "t").contains("Moves in 5")
+  expect type_keys(edit app, ".....").contains("Flat on his back")
+  expect not app.game.is_door_blocked()
+  expect comfort.discomfort(app.game.bear.posture, app.game.nuisances())
+    == comfort.discomfort(start.bear.posture, app.game.nuisances()) + 25
+}
+
+test "with the door clear, t in the nest is refused and takes no turn" {
+  expect message_after("t") == "Climb onto him first." and game_after("t") == Game.new(1)
 }

@@ -138,9 +138,15 @@ pub fn hint(game: Game) -> Str {
   // A key that she's told to press is never refused, and she's told of space whenever it works.
   claim if game.outcome() is none {
     result.contains("Space") == game.allows(:work)
-      and (not result.contains("t to tickle") or game.allows(:tickle))
+      and (not result.contains("t to nip") or game.allows(:tickle))
       and (not result.contains("z to sleep") or game.allows(:sleep))
   }
+
+  // Shut in, she's told to nip him until he's about to lift off the doorstep, and then to leave.
+  spec is_shut_in = game.vole == den.nest and game.bear.covers(den.doorstep)
+  spec will_be_clear = game.bear.stir is some(stir) and not stir.to.covers(den.doorstep)
+  claim result.contains("t to nip") == (is_shut_in and not will_be_clear)
+  claim result.contains("about to move off your door") == (is_shut_in and will_be_clear)
 
   if game.vole == den.nest { return nest_hint(game) }
   if seeds.cache_at(game.vole) is some(cache) and game.seeds.left_in(cache) > 0 {
@@ -158,11 +164,11 @@ pub fn hint(game: Game) -> Str {
 }
 
 fn nest_hint(game: Game) -> Str {
-  if game.bear.posture.part_at(den.doorstep) is some(part) {
-    return if comfort.is_ticklish(part) {
-      "You're shut in. Press t to tickle him, or z to sleep until the weather turns."
+  if game.is_door_blocked() {
+    return if game.bear.is_leaving(den.doorstep) {
+      "He's about to move off your door. Leave as soon as he does."
     } else {
-      "You're shut in by his back. Press z to sleep until the weather turns."
+      "You're shut in. Press t to nip him until he moves, or z to sleep."
     }
   }
 

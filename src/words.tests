@@ -83,9 +83,9 @@ test "whenever he's about to block the door, she's told to get out just if she c
   }
 }
 
-test "shut in by his back, she isn't told to tickle him" {
+test "shut in by his back, she's told to nip him, and can" {
   var state =
     first_moment(it => it.vole == den.nest and it.bear.posture.part_at(den.doorstep) == :back)
-  expect state.play(:tickle) fails :not_ticklish
-  expect not hint(state).contains("Press t")
+  expect hint(state) == "You're shut in. Press t to nip him until he moves, or z to sleep."
+  expect state.play(:tickle) succeeds
 }
