@@ -29,5 +29,6 @@ None.
 - She's woken by cold, hunger, eating the nest's last seed, a new week, a stir that threatens the door, or any key but `z`. When the cold, the hunger or the stir has only just begun, it takes a key other than `z` to get up, and that takes no turn. After that, each `z` sleeps for one turn while the danger lasts.
 - While she's shut in the nest, `t` nips whichever part of him is on the doorstep, even his back. A nip takes one turn awake and leaves no itch. She's told to nip him until he's about to lift off the doorstep, and then to leave as soon as he does.
 - Each nip adds 10 to his soreness, which counts in full against every posture that covers the doorstep, and no other. It doesn't fade, and is gone once he has moved clear, so he may well come back. A nip during a stir counts, but doesn't change that stir.
+- The panel lists his four worst complaints. His soreness is ranked among them by its size, as "Nip on his back" or "Nip on his paw", and comes first in a tie.
 - While he's about to block the door, she's advised to leave the nest only if she can still do it unhurt.
 - A refused action takes no turn. Quitting a winter that's under way takes a second `q`. The game pauses while the terminal is too small, and only quitting works then.

@@ -338,10 +338,11 @@ test "shut in by his back, she can get out by pressing t" {
 test "one nip gets his back off the door, and she's clear before he comes back" {
   var app = App.new(1)
   nipped = type_keys(edit app, " " + shut_in_by_his_back() + "t")
-  expect nipped.contains("Moves in 5")
+  expect nipped.contains("Nip on his back") and nipped.contains("Moves in 5")
   expect nipped.contains("He's about to move off your door. Leave as soon as he does.")
   moved = type_keys(edit app, ".....")
   expect moved.contains("Flat on his back") and not app.game.is_door_blocked()
+  expect not moved.contains("Nip")
   _ = type_keys(edit app, "k")
   expect app.game.bear.threatens(den.doorstep) and app.game.bear.stir?.turns_left == 5
   _ = type_keys(edit app, "kkkkk")
@@ -360,7 +361,8 @@ test "it takes three nips to outweigh a discomfort of 25, however long she waits
     expect app.game.bear.posture == start.bear.posture and app.game.bear.stir is none
   }
 
-  expect type_keys(edit app, "t").contains("Moves in 5")
+  stirring = type_keys(edit app, "t")
+  expect stirring.contains("Nip on his paw") and stirring.contains("Moves in 5")
   expect type_keys(edit app, ".....").contains("Flat on his back")
   expect not app.game.is_door_blocked()
   expect comfort.discomfort(app.game.bear.posture, app.game.nuisances())

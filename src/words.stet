@@ -64,6 +64,10 @@ fn part_name(part: Part) -> Str {
 // Returns what's bothering him, with the worst first.
 pub fn complaints(game: Game) -> List<Text> {
   var bothers = Map<Text, Int>()
+  if game.bear.posture.part_at(den.doorstep) is some(part) {
+    bothers["Nip on his {part_name(part)}"] = game.bear.soreness
+  }
+
   for nuisance in game.nuisances() {
     part = game.bear.posture.part_at(nuisance.cell) else continue
     bothers.get_or_insert(

@@ -19,17 +19,34 @@ fn bother_by_complaint(state: Game) -> Map<Text, Int> {
       * comfort.sensitivity(part, nuisance.kind)
   }
 
+  is_back = state.bear.posture.part_at(den.doorstep) == :back
+  found[if is_back { "nip on his back" } else { "nip on his paw" }] = state.bear.soreness
   found
+}
+
+fn check_complaints(state: Game) {
+  bothers = bother_by_complaint(state)
+  said = complaints(state)
+    .map(complaint => bothers.get(complaint.lower_ascii()) else panic("nothing is a {complaint}"))
+  expect said == bothers.values().filter(bother => bother > 0).sorted().reversed()
 }
 
 test "all through a winter, he complains of just what bothers him, from the worst down" {
   var state = Game.new(each(0, 1)), player = Robot {}
   while state.outcome() is none {
-    bothers = bother_by_complaint(state)
-    said = complaints(state)
-      .map(complaint => bothers.get(complaint.lower_ascii()) else panic("nothing is a {complaint}"))
-    expect said == bothers.values().filter(bother => bother > 0).sorted().reversed()
+    check_complaints(state)
     state.play(player.choose(state))
+  }
+}
+
+test "his soreness takes its place among his complaints, by its size, until he's off the door" {
+  for sleeper in bear.every_way_across_the_door() {
+    var state = game.at_home_with(sleeper)
+    while state.is_shut_in() {
+      state.play(:tickle)
+      check_complaints(state)
+      expect complaints(state).any(it => it.starts_with("Nip")) == state.is_shut_in()
+    }
   }
 }
 
