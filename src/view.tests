@@ -372,3 +372,11 @@ test "it takes three nips to outweigh a discomfort of 25, however long she waits
 test "with the door clear, t in the nest is refused and takes no turn" {
   expect message_after("t") == "Climb onto him first." and game_after("t") == Game.new(1)
 }
+
+test "freezing, she's told to climb onto him only until she has" {
+  beside_him = ".".repeat(70) + "kkkk"
+  expect screen_after(beside_him).contains("You're freezing. Climb onto the bear.")
+  on_him = screen_after(beside_him + "k")
+  expect on_him.lines()[2].ends_with(" +5")
+  expect on_him.contains("You're freezing, but he's warming you.")
+}
