@@ -377,3 +377,27 @@ test "she can still break out if he itches, and the weather turns" (winter: u32,
       .filter(it => not can_break_out(Game { ..start, bear: it }))
     == []
 }
+
+test "wherever she's freezing, what she's told is what would happen if she stayed" {
+  set_time_limit(120s)
+  start = Game { ..in_week_of(each(Weather.all)), body: Body { warmth: 20 } }
+  moss = moss_leaving(
+    each(
+      [Crack.north_west, :east, :south_west, :roof_east],
+      [Crack.north_east, :south_east, :west, :roof_west],
+    )
+  )
+  for lying in coaxing.fitting_postures() {
+    for vole in den.cells.filter(cell => den.is_open(cell)) {
+      var state = Game { ..start, bear: Bear.new(lying), moss, vole }
+      said = words.warning(state) else panic("she isn't warned")
+      can_climb = not lying.covers(vole) and not (vole == den.nest and lying.covers(den.doorstep))
+      is_chilled = state.nuisances().any(it => it.cell == vole)
+      state.play(:wait)
+      expect said.contains("Climb onto") == can_climb
+      expect said.contains("he's warming you") == (not can_climb and state.body.warmth > 20)
+      expect said.contains("Get out of") == (not can_climb and state.body.warmth <= 20)
+      expect is_chilled or not said.contains("draft or drip")
+    }
+  }
+}

@@ -1,4 +1,5 @@
 // What the game says to the player.
+import ./body
 import ./comfort { Kind }
 import ./cracks
 import ./den
@@ -124,6 +125,18 @@ pub fn warning(game: Game) -> Text? {
       and game.body.belly > 99
       and not game.bear.threatens(game.vole)
       and not game.bear.threatens(den.doorstep))
+
+  // She's sent to climb onto him just when she's off him and free to go. Otherwise she's told
+  // whether she's getting warmer where she is.
+  spec is_with_him =
+    game.bear.covers(game.vole) or (game.vole == den.nest and game.bear.covers(den.doorstep))
+  claim if says(result, "You're freezing") {
+    is_warming = body.warming(game.vole, game.bear.posture, game.nuisances()) > 0
+    (result == "You're freezing. Climb onto the bear.") == not is_with_him
+      and (result == "You're freezing, but he's warming you.") == (is_with_him and is_warming)
+      and (result == "You're freezing. Get out of the draft or drip.")
+        == (is_with_him and not is_warming)
+  }
 
   if game.bear.stir is some(stir) and game.bear.threatens(game.vole) {
     return "He'll be on top of you in {stir.turns_left.with_noun("turn", "turns")}. Get off the cells marked !!"
