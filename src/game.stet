@@ -81,6 +81,9 @@ pub spec fn Game.all_that_bothers(self) -> [Nuisance] {
     + @itches
 }
 
+// Returns how much warmth she gains in a turn where she is, which is negative if she loses it.
+pub fn Game.warming(self) -> Int { body.warming(@vole, @bear.posture, @nuisances()) }
+
 // Returns how the winter ended, or none if it hasn't.
 pub fn Game.outcome(self) -> Outcome? {
   // She wins by being alive at spring, and loses only for the reason that's given.

@@ -22,7 +22,7 @@ pub fn show(game: Game) {
 }
 
 fn vole(game: Game) {
-  warming = body.warming(game.vole, game.bear.posture, game.nuisances())
+  warming = game.warming()
   ui.label("You", style: heading)
   gauge(
     "Warm ",

@@ -1,5 +1,4 @@
 // What the game says to the player.
-import ./body
 import ./comfort { Kind }
 import ./cracks
 import ./den
@@ -131,7 +130,7 @@ pub fn warning(game: Game) -> Text? {
   spec is_with_him =
     game.bear.covers(game.vole) or (game.vole == den.nest and game.bear.covers(den.doorstep))
   claim if says(result, "You're freezing") {
-    is_warming = body.warming(game.vole, game.bear.posture, game.nuisances()) > 0
+    is_warming = game.warming() > 0
     (result == "You're freezing. Climb onto the bear.") == not is_with_him
       and (result == "You're freezing, but he's warming you.") == (is_with_him and is_warming)
       and (result == "You're freezing. Get out of the draft or drip.")
@@ -142,10 +141,20 @@ pub fn warning(game: Game) -> Text? {
     return "He'll be on top of you in {stir.turns_left.with_noun("turn", "turns")}. Get off the cells marked !!"
   }
 
-  if game.body.is_cold() { return "You're freezing. Climb onto the bear." }
+  if game.body.is_cold() { return cold_warning(game) }
   if game.body.is_starving() { return "You're starving. Find a seed." }
   if game.bear.threatens(den.doorstep) { return "He's about to lie across your door." }
   none
+}
+
+fn cold_warning(game: Game) -> Str {
+  if not game.bear.covers(game.vole) and not game.is_shut_in() {
+    "You're freezing. Climb onto the bear."
+  } else if game.warming() > 0 {
+    "You're freezing, but he's warming you."
+  } else {
+    "You're freezing. Get out of the draft or drip."
+  }
 }
 
 spec fn says(text: Text?, opening: Str) -> Bool { text is some(said) and said.starts_with(opening) }
