@@ -113,6 +113,15 @@ test "with no colors, a cache that she can dig doesn't look like one that he's o
   expect legend.cache.sent(:no_color) != legend.covered_cache.sent(:no_color)
 }
 
+test "with no colors, a draft on his leg doesn't look like the same draft on the floor" {
+  var shown = App.new(1)
+  shown.mode = :awake
+  (leg, floor) = (Cell { column: 9, row: 4 }, Cell { column: 10, row: 4 })
+  expect shown.game.bear.posture.part_at(leg) == :leg and not shown.game.bear.covers(floor)
+  screen = Screen.of(edit shown)
+  expect screen.look_at(leg).sent(:no_color) != screen.look_at(floor).sent(:no_color)
+}
+
 // Returns the symbol that has to be on a cell, if it has one.
 fn Legend.symbol_on(self, state: Game, cell: Cell) -> Look? {
   if cell == state.vole {
