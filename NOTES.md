@@ -26,6 +26,7 @@ None.
 - A seed lasts 15 turns awake or 45 asleep, and a full belly 100 turns awake.
 - Drafts and drips chill her. The nest only slows the cold, so she stays warm there only if he lies within three cells.
 - A freezing vole is told to climb onto him, unless she's on him or shut in. Then she's told that he's warming her if the panel shows a gain, and otherwise, even at 0, to get out of the draft or drip.
+- A draft, a splash or an itch on his fur ends in `░`, and one on the floor doesn't. A crack in the roof and the vole look the same on both.
 - While he stirs, a mark hides the crack or the cache's number that's under it. On her own cell it's `@!` or `@/`, which hides her moss.
 - She's woken by cold, hunger, eating the nest's last seed, a new week, a stir that threatens the door, or any key but `z`. When the cold, the hunger or the stir has only just begun, it takes a key other than `z` to get up, and that takes no turn. After that, each `z` sleeps for one turn while the danger lasts.
 - While she's shut in the nest, `t` nips whichever part of him is on the doorstep, even his back. A nip takes one turn awake and leaves no itch. She's told to nip him until he's about to lift off the doorstep, and then to leave as soon as he does.

@@ -38,6 +38,16 @@ fn Symbol.tile(self) -> Tile {
 
 pub fn sample(symbol: Symbol) -> Run { Run { text: symbol.glyph, style: symbol.tile().style() } }
 
+// How a nuisance is drawn. On him it leaves half of the cell as fur, to show where he ends.
+table Sign     | on_floor: Str | on_fur: Str {
+  strong_draft | "≈≈"          | "≈░"
+  draft        | "~~"          | "~░"
+  faint_draft  | "~ "          | "-░"
+  splash       | "',"          | ",░"
+  itch         | "**"          | "*░"
+  faint_itch   | "''"          | "'░"
+}
+
 pub fn draw(edit frame: Frame, game: Game) {
   nuisances = game.nuisances()
   for cell in den.cells {
@@ -100,7 +110,12 @@ fn tile_at(game: Game, cell: Cell, nuisances: [Nuisance]) -> Tile {
   // His face and the doorstep are landmarks, so nothing blows over them.
   if part == :eye or part == :nose or cell == den.doorstep { return under }
   nuisance = nuisances.filter(it => it.cell == cell).max_by(it => it.strength) else return under
-  Tile { ..under, glyph: nuisance_glyph(nuisance), color: palette.frost }
+  sign = sign_for(nuisance.kind, nuisance.strength)
+  Tile {
+    ..under,
+    glyph: if part is none { sign.on_floor } else { sign.on_fur },
+    color: palette.frost,
+  }
 }
 
 // The vole and the marks hide whatever is under them.
@@ -108,12 +123,13 @@ spec fn is_in_sight(game: Game, cell: Cell) -> Bool {
   cell != game.vole and not game.bear.threatens(cell) and not game.bear.is_leaving(cell)
 }
 
-fn nuisance_glyph(nuisance: Nuisance) -> Str {
-  match nuisance.kind {
-    :draft => if nuisance.strength > 4 { "≈≈" } else if nuisance.strength > 2 { "~~" } else { "~ " }
-    :drip => "',"
-    :tickle => if nuisance.strength > 2 { "**" } else { "''" }
-  }
+table sign_for(kind: comfort.Kind, strength: comfort.Strength) -> Sign {
+  :draft  | 1..=2 => :faint_draft
+  :draft  | 3..=4 => :draft
+  :draft  | _     => :strong_draft
+  :drip   | _     => :splash
+  :tickle | 1..=2 => :faint_itch
+  :tickle | _     => :itch
 }
 
 // She remembers how many seeds are in each cache, even when he's lying on it.

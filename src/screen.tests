@@ -180,14 +180,16 @@ fn plain_glyphs(state: Game, cell: Cell, nuisances: [Nuisance]) -> List<Str> {
   if part == :nose { return ["▜▛"] }
   if cell != den.doorstep
       and nuisances.filter(it => it.cell == cell).max_by(it => it.strength) is some(worst) {
-    return match (worst.kind, worst.strength) {
-      (:draft, 1 | 2) => ["~ "]
-      (:draft, 3 | 4) => ["~~"]
-      (:draft, _) => ["≈≈"]
-      (:drip, _) => ["',"]
-      (:tickle, 1 | 2) => ["''"]
-      (:tickle, _) => ["**"]
+    (on_floor, on_fur): (Str, Str) = match (worst.kind, worst.strength) {
+      (:draft, 1 | 2) => ("~ ", "-░")
+      (:draft, 3 | 4) => ("~~", "~░")
+      (:draft, _) => ("≈≈", "≈░")
+      (:drip, _) => ("',", ",░")
+      (:tickle, 1 | 2) => ("''", "'░")
+      (:tickle, _) => ("**", "*░")
     }
+
+    return [if part is none { on_floor } else { on_fur }]
   }
 
   if part is not none { return ["░░", "::", "oo", "▒▒", "··"] }
