@@ -1,7 +1,9 @@
 // The page that opens the game, and that ? brings back.
 import extra/term_ui as ui
 import extra/tui { Run, Style }
-import ./map { Symbol }
+import ./comfort { Kind }
+import ./map { Sign, Symbol }
+import ./palette
 import ./weather
 
 const heading = Style { bold: true }
@@ -30,6 +32,31 @@ fn legend() {
   for symbol in Symbol.all {
     ui.styled_text([map.sample(symbol), Run { text: " {meaning(symbol)}" }])
   }
+
+  for kind in Kind.all { explain_signs(kind) }
+}
+
+// Shows each strength of a nuisance, on the floor and on him.
+fn explain_signs(kind: Kind) {
+  signs = Sign.all.filter(sign => sign.kind == kind)
+  ui.styled_text([
+    Run {
+      text: signs.map(sign => sign.on_floor).join(" "),
+      style: Style { color: palette.frost, background: palette.floor },
+    },
+    Run { text: " {nuisance_name(kind)}, or " },
+    Run {
+      text: signs.map(sign => sign.on_fur).join(" "),
+      style: Style { color: palette.frost, background: palette.fur },
+    },
+    Run { text: " on his fur" },
+  ])
+}
+
+table nuisance_name(kind: Kind) -> Str {
+  :draft  => "a draft"
+  :drip   => "a splash from a drip"
+  :tickle => "an itch"
 }
 
 table meaning(symbol: Symbol) -> Str {
@@ -47,7 +74,9 @@ table meaning(symbol: Symbol) -> Str {
 fn keys() {
   ui.label("arrows  walk (or hjkl, wasd)")
   ui.label("space   dig, or move moss")
-  ui.label("t       tickle")
+  ui.label("t       tickle, or if you're")
+  ui.label("        shut in the nest, nip")
+  ui.label("        him until he moves")
   ui.label("z       sleep in the nest")
   ui.label(".       wait a turn")
   ui.label("?       this page")

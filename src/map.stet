@@ -39,13 +39,13 @@ fn Symbol.tile(self) -> Tile {
 pub fn sample(symbol: Symbol) -> Run { Run { text: symbol.glyph, style: symbol.tile().style() } }
 
 // How a nuisance is drawn. On him it leaves half of the cell as fur, to show where he ends.
-table Sign     | on_floor: Str | on_fur: Str {
-  strong_draft | "≈≈"          | "≈░"
-  draft        | "~~"          | "~░"
-  faint_draft  | "~ "          | "-░"
-  splash       | "',"          | ",░"
-  itch         | "**"          | "*░"
-  faint_itch   | "''"          | "'░"
+pub table Sign | kind: comfort.Kind | on_floor: Str | on_fur: Str {
+  strong_draft | :draft             | "≈≈"          | "≈░"
+  draft        | :draft             | "~~"          | "~░"
+  faint_draft  | :draft             | "~ "          | "-░"
+  splash       | :drip              | "',"          | ",░"
+  itch         | :tickle            | "**"          | "*░"
+  faint_itch   | :tickle            | "''"          | "'░"
 }
 
 pub fn draw(edit frame: Frame, game: Game) {

@@ -122,6 +122,20 @@ test "with no colors, a draft on his leg doesn't look like the same draft on the
   expect screen.look_at(leg).sent(:no_color) != screen.look_at(floor).sent(:no_color)
 }
 
+test "the help explains drafts, splashes and itches as the map draws them, and nipping" {
+  var shown = App.new(0)
+  page = Screen.of(edit shown)
+  lines = List.filled_by(24, row => page.text(row))
+  for explanation in [
+    "≈≈ ~~ ~  a draft, or ≈░ ~░ -░ on his fur",
+    "', a splash from a drip, or ,░ on his fur",
+    "** '' an itch, or *░ '░ on his fur",
+    "shut in the nest, nip",
+  ] {
+    expect lines.any(line => line.contains(explanation))
+  }
+}
+
 // Returns the symbol that has to be on a cell, if it has one.
 fn Legend.symbol_on(self, state: Game, cell: Cell) -> Look? {
   if cell == state.vole {
