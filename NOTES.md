@@ -18,7 +18,8 @@ None.
 - The longest errands take about 100 turns, which is a whole belly, so a vole who sets out hungry can starve before he's off the cache that she chose.
 - A week is 100 turns. The first is still and the last a thaw. A wind lengthens the drafts from its own wall, and a thaw doubles the drips.
 - Neighboring postures are a shuffle of two cells, a roll between his side and his back or a curl, and turning around while curled. Ties go to shuffles (north, east, south, west), then rolls, then turning.
-- He dislikes lying away from the middle of the den, and being curled, so he drifts back when left in peace. His nose and ears mind nuisances most, and his back least.
+- Each shuffle from the middle of the den adds 25 to his discomfort, and so does being curled, so he drifts back when left in peace.
+- A draft, a drip and a tickle each add their strength times 8, 9 and 8 on his nose; 4, 8 and 6 on an ear; 3, 4 and 3 on the rest of his face; 3, 5 and 3 on his belly; 3, 3 and 5 on a paw; 2, 3 and 4 on his tail; 2 on a leg; and 1, 1 and 0 on his back.
 - Riding on him is always safe. If he comes down on her, she loses one of three lives and ends up on top of him.
 - There are eight cracks, and she carries one tuft at a time. The two in the roof can be reached only from on top of him.
 - Her footsteps tickle him a little, except on his back. An itch stays on its cell and fades, and itches on one cell don't add up.

@@ -1,4 +1,5 @@
 import ./coaxing
+import ./cracks { Crack }
 
 fn on(part: Part, kind: Kind, strength: Strength) -> Nuisance {
   cell = den.cells.first_where(cell => posture.first.part_at(cell) == part)
@@ -53,5 +54,50 @@ test "soreness counts in full against each posture that covers the doorstep, and
   for lying in coaxing.fitting_postures() {
     expect discomfort(lying, nuisances, 70) - discomfort(lying, nuisances)
       == if lying.covers(den.doorstep) { 70 } else { 0 }
+  }
+}
+
+fn in_still_air(open: [Crack]) -> List<Nuisance> { open.flat_map(crack => crack.nuisances(:still)) }
+
+test "being curled costs him 25, so he'll curl up to be more comfortable by just 1" {
+  nuisances = in_still_air([:north_east, :east, :south_east])
+  from = Posture { pose: :paws_south }
+  curled = Posture { pose: :curled }
+  expect choose(from, nuisances) == curled
+  expect discomfort(curled, nuisances) == 118
+  expect discomfort(Posture { ..from, across: -1 }, nuisances) == 119
+}
+
+test "his tail minds a tickle by 4, which is enough to move him" {
+  itch = Nuisance { kind: :tickle, cell: Cell { column: 24, row: 8 }, strength: 12 }
+  nuisances = in_still_air([:north_west, :south_east, :roof_west]) + [itch]
+  south = Posture { ..posture.first, down: 1 }
+  expect posture.first.part_at(itch.cell) == :tail
+  expect choose(posture.first, nuisances) == south
+  expect discomfort(south, nuisances) == 145 and discomfort(posture.first, nuisances) == 155
+}
+
+// Returns what a draft, a drip and a tickle of strength 1 on this part each add to his discomfort.
+fn costs_on(part: Part) -> List<Int> {
+  [Kind.draft, :drip, :tickle].map(kind => discomfort(posture.first, [on(part, kind, 1)]))
+}
+
+test costs_on {
+  :nose   => [8, 9, 8]
+  :ear    => [4, 8, 6]
+  :brow   => [3, 4, 3]
+  :eye    => [3, 4, 3]
+  :muzzle => [3, 4, 3]
+  :belly  => [3, 5, 3]
+  :paw    => [3, 3, 5]
+  :tail   => [2, 3, 4]
+  :leg    => [2, 2, 2]
+  :back   => [1, 1, 0]
+}
+
+test "left in peace, each shuffle from the middle costs him 25, and so does being curled" {
+  for lying in coaxing.fitting_postures() {
+    faults = [lying.across != 0, lying.down != 0, lying.pose is :curled].count(is_so => is_so)
+    expect discomfort(lying, []) == 25 * faults
   }
 }
