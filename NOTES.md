@@ -1,7 +1,8 @@
 # Notes
 
 ## Open questions
-None.
+- Should the panel always show a nip? It has room for four complaints, and his soreness is ranked with the rest, so the first few nips don't show while four other things bother him more. The alternative is to keep a line for it.
+- Should "Get out now, or you may be shut in for weeks." be reworded? It's kept, since the ticket didn't name it, but it's now true only of a vole who doesn't nip.
 
 ## Rules that must always hold
 1. Sore or not, the bear always chooses the most comfortable neighboring posture that fits the den, and stays put if none is better than the one he's in.
