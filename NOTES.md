@@ -1,8 +1,7 @@
 # Notes
 
 ## Open questions
-- Should the panel always show a nip? It has room for four complaints, and his soreness is ranked with the rest, so the first few nips don't show while four other things bother him more. The alternative is to keep a line for it.
-- Should "Get out now, or you may be shut in for weeks." be reworded? It's kept, since the ticket didn't name it, but it's now true only of a vole who doesn't nip.
+None.
 
 ## Rules that must always hold
 1. Sore or not, the bear always chooses the most comfortable neighboring posture that fits the den, and stays put if none is better than the one he's in.
@@ -13,6 +12,8 @@
 6. I can walk over him, but I can't get into or out of the nest while he lies on its doorstep.
 7. So long as I'm not shut in the nest, and set out warm and fed, moving moss can always coax him off any cache, and off the doorstep.
 8. If I'm shut in and keep nipping, he's off the doorstep within 40 turns, however he lies and whatever the moss and the weather. If I then leave at once, I can get clear unhurt.
+9. Planning never takes a turn, or changes anything in the den.
+10. The plan never lies. If I only wait, he comes to rest where it starts from. If I take a step while he's at rest where it had him, and then only wait, he comes to rest where it showed. Both assume that the weather holds meanwhile.
 
 ## Other rules
 - She wins by living until spring, and loses by freezing, starving or being squashed three times.
@@ -34,5 +35,14 @@
 - While she's shut in the nest, `t` nips whichever part of him is on the doorstep, even his back. A nip takes one turn awake and leaves no itch. She's told to nip him until he's about to lift off the doorstep, and then to leave as soon as he does.
 - Each nip adds 10 to his soreness, which counts in full against every posture that covers the doorstep, and no other. It doesn't fade, and is gone once he has moved clear, so he may well come back. A nip during a stir counts, but doesn't change that stir.
 - The panel lists his four worst complaints. His soreness is ranked among them by its size, as "Nip on his back" or "Nip on his paw", and comes first in a tie.
-- While he's about to block the door, she's advised to leave the nest only if she can still do it unhurt.
+- While he's about to block the door, she's told "Get out now, or you'll be shut in." only if she can still do it unhurt.
+- Until she has dug a seed, the hint about sleeping is replaced by one about planning.
+- `p` opens the plan only while she's up and the winter isn't over. If she's asleep, or a danger has just woken her, it gets her up as other keys do. `?` and `q` come back to the plan.
+- The plan starts from where he'd come to rest if she only waited: any stir finishes, itches fade, and his soreness counts until he's clear of the doorstep. Today's weather lasts, however near the new week is, until an `f` step. He comes to rest again after each step.
+- The plan refuses a move that her single tuft rules out, a second `f`, an `f` in week 10, a ninth step, and `u` with no steps, and says why. It doesn't ask whether she could reach a crack.
+- The plan's map shows him after the last step, with the moss (hers too), drafts, drips and caches as they'd be then, and no marks or itches. If she's standing under a crack in the roof, its number is drawn just east of her.
+- The plan's "Moves" are all that he'd make from now, counting a stir that's under way, and "Seeds uncovered" are those in the caches that he'd be off.
+- Closing the plan keeps its steps, and opening it tries them afresh from the present. A new or restarted winter has none.
+- Making the first move of moss that's listed crosses it off, even if `f` stands before it. Any other move of moss drops all the steps, with the news "You drop your plan." A new week crosses off `f` wherever it stands, even if the weather stays the same.
+- While steps remain and the winter isn't over, a line under the map gives the first. A step of moss adds "Let him settle first." if he'd still move were she only to wait. If the steps would leave him lying otherwise than the plan showed when she last closed it, the line says instead that the plan no longer holds. It's left out when the news, a warning and a hint fill the room.
 - A refused action takes no turn. Quitting a winter that's under way takes a second `q`. The game pauses while the terminal is too small, and only quitting works then.
