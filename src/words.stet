@@ -201,7 +201,7 @@ fn nest_hint(game: Game) -> Str {
   if game.bear.stir is some(stir) and game.bear.threatens(den.doorstep) {
     // Her first step is onto the doorstep.
     return if game.bear.is_safety_within(stir.turns_left - 1, den.doorstep) {
-      "Get out now, or you may be shut in for weeks."
+      "Get out now, or you'll be shut in."
     } else {
       "It's too late to get out. He'd come down on you."
     }

@@ -96,7 +96,7 @@ test "whenever he's about to block the door, she's told to get out just if she c
   expect stirs.size > 100
   for sleeper in stirs {
     state = game.at_home_with(sleeper)
-    expect hint(state).contains("Get out now") == can_end_up_outside(state)
+    expect (hint(state) == "Get out now, or you'll be shut in.") == can_end_up_outside(state)
   }
 }
 
