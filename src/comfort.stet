@@ -8,6 +8,12 @@ pub type Strength = Int where 1 <= it <= 30
 // Something that bothers whichever part of him lies on its cell.
 pub data Nuisance { kind: Kind, cell: Cell, strength: Strength }
 
+// Returns what's left of these itches a turn later.
+pub fn faded(itches: [Nuisance]) -> List<Nuisance> {
+  itches.filter_map(itch => Strength.of(itch.strength - 1)
+    .map(strength => Nuisance { ..itch, strength }))
+}
+
 // How much each part minds a draft, a drip and a tickle.
 table sensitivities(part: Part) -> [u8; 3] {
   :nose                    => [8, 9, 8]

@@ -77,6 +77,11 @@ pub fn Moss.plugs_up(self, crack: Crack) -> Bool { @plugs[Int(crack)] }
 
 pub fn Moss.open_cracks(self) -> List<Crack> { Crack.all.filter(crack => not @plugs_up(crack)) }
 
+// Returns the drafts and drips that come through the open cracks.
+pub fn Moss.lets_in(self, outside: Weather) -> List<Nuisance> {
+  @open_cracks().flat_map(crack => crack.nuisances(outside))
+}
+
 // She can pull a tuft out if she has none, and push one in if she has.
 pub fn Moss.can_move(self, crack: Crack) -> Bool { @plugs_up(crack) != @is_carried }
 

@@ -40,7 +40,7 @@ pub type Game {
   pub readonly bear: Bear,
   pub readonly moss: Moss,
   pub readonly seeds: Seeds,
-  itches: List<Nuisance> = [],
+  pub readonly itches: List<Nuisance> = [],
 }
   claim den.is_open(@vole)
 
@@ -71,7 +71,7 @@ pub fn Game.weather(self) -> Weather { @winter.on_turn(@turn) }
 pub fn Game.nuisances(self) -> List<Nuisance> {
   claim result == @all_that_bothers()
 
-  @moss.open_cracks().flat_map(crack => crack.nuisances(@weather())) + @itches
+  @moss.lets_in(@weather()) + @itches
 }
 
 // What this week's weather sends through each crack that has no moss in it, and the itches.
@@ -197,9 +197,7 @@ fn Game.pass_turn(edit self, is_asleep: Bool) {
   require @body.bruises < body.fatal_bruises
 
   @turn += 1
-  @itches = @itches.filter_map(
-    itch => comfort.Strength.of(itch.strength - 1).map(strength => Nuisance { ..itch, strength })
-  )
+  @itches = comfort.faded(@itches)
   nuisances = @nuisances()
   was_on_floor = not @bear.covers(@vole)
   @bear.pass_turn(nuisances)

@@ -401,3 +401,59 @@ test "wherever she's freezing, what she's told is what would happen if she staye
     }
   }
 }
+
+pub type AnyState {
+  winter: u32,
+  week: Int where 0 <= it <= 9,
+  sleeper: u16,
+  is_still: Bool,
+  opening: Int where 0 <= it <= 125,
+  itches: List<Itch>,
+  nips: Int where 0 <= it <= 12,
+}
+
+// Returns a game at the start of some week, with him, the moss and his itches in any state at all.
+pub fn in_any_state(chosen: AnyState) -> Game {
+  sleepers = if chosen.is_still {
+    coaxing.fitting_postures().map(lying => Bear.new(lying))
+  } else {
+    bear.every_stir()
+  }
+
+  var state = Game {
+    ..Game.new(chosen.winter),
+    turn: chosen.week * 100,
+    bear: sleepers[Int(chosen.sleeper) % sleepers.size],
+    moss: moss_leaving(coaxing.openings()[chosen.opening]),
+  }
+
+  for itch in chosen.itches {
+    state.itch(Cell { column: itch.column, row: itch.row }, itch.strength)
+  }
+
+  if state.is_door_blocked() {
+    for _ in 0..chosen.nips { state.bear.nip() }
+  }
+
+  state
+}
+
+// Takes a real turn, but first puts back the calendar and her body, so that the weather holds and
+// she stays alive.
+fn Game.play_in_fixed_week(edit self, action: Action) {
+  (@turn, @body) = (@turn / 100 * 100, Body {})
+  @play(action)
+}
+
+// She only waits, until he has lain still for longer than any itch lasts. Returns his moves.
+pub fn wait_until_he_rests(edit state: Game) -> Int {
+  var moves = 0, still_turns = 0
+  while still_turns < 15 {
+    before = state.bear
+    state.play_in_fixed_week(:wait)
+    if state.bear.posture != before.posture { moves += 1 }
+    still_turns = if state.bear == before { still_turns + 1 } else { 0 }
+  }
+
+  moves
+}
