@@ -457,3 +457,19 @@ pub fn wait_until_he_rests(edit state: Game) -> Int {
 
   moves
 }
+
+// Moves the moss in a real turn, by putting her at the crack. Returns false if she couldn't reach
+// it from anywhere, as happens to one in the roof when he isn't under it.
+pub fn work_at(edit state: Game, crack: Crack) -> Bool {
+  state.vole = den.cells.first_where(
+    cell => den.is_floor(cell) and cracks.within_reach(cell, state.bear.posture) == crack
+  ) else return false
+  state.play_in_fixed_week(:work)
+  true
+}
+
+// Waits through the last turn of the week.
+pub fn see_new_week(edit state: Game) {
+  (state.turn, state.body) = (state.turn / 100 * 100 + 99, Body {})
+  state.play(:wait)
+}

@@ -36,11 +36,7 @@ pub fn calendar(game: Game) -> Text {
   if game.turn >= weather.spring { return "Spring" }
   week = weather.week_of(game.turn) + 1
   turns_left = week * weather.turns_per_week - game.turn
-  next = if week == weather.weeks {
-    "spring"
-  } else {
-    game.winter.on_turn(game.turn + turns_left).title
-  }
+  next = if week == weather.weeks { "spring" } else { game.forecast().title }
 
   "Week {week} of {weather.weeks}: {game.weather().title}   Forecast: {next} in {turns_left.with_noun("turn", "turns")}"
 }

@@ -1,0 +1,76 @@
+import ./game { AnyState }
+
+// Returns why the plan refuses this, if it does.
+fn Plan.try_edit(edit self, change: Edit, state: Game) -> Refusal? {
+  @revise(change, state) catch refusal { return refusal }
+  none
+}
+
+// Makes these edits in a week that counts from 1, and returns why the last was refused.
+fn last_refusal(week: Int, changes: List<Edit>) -> Refusal? {
+  var state = Game.new(1), plan = Plan.new(), refusal: Refusal? = none
+  for _ in 1..week { game.see_new_week(edit state) }
+  for change in changes { refusal = plan.try_edit(change, state) }
+  refusal
+}
+
+const eight_moves: List<Edit> = List.filled(8, Edit.move(:roof_west))
+
+test last_refusal {
+  1, [:move(:south_east)]                      => :no_moss
+  1, [:move(:north_east), :move(:east)]        => :already_plugged
+  1, [:move(:north_east), :move(:south_east)]  => none
+  1, [:move(:north_east), :undo, :move(:east)] => none
+  1, [:new_week, :move(:west), :new_week]      => :has_new_week
+  1, [:new_week, :undo, :new_week]             => none
+  9, [:new_week]                               => none
+  10, [:new_week]                              => :last_week
+  10, [:move(:west)]                           => none
+  1, eight_moves                               => none
+  1, eight_moves + [Edit.move(:west)]          => :full
+  1, eight_moves + [Edit.new_week]             => :full
+  1, [:undo]                                   => :no_steps
+}
+
+test "a step opens a crack that's plugged by then, and plugs one that's open" {
+  var plan = Plan.new()
+  for crack in [Crack.west, :west, :east, :north_west] { plan.revise(:move(crack), Game.new(1)) }
+  expect plan.steps == [:open(:west), :plug(:west), :open(:east), :plug(:north_west)]
+}
+
+// Takes each step in the real game once he's at rest, and compares each rest with what the plan
+// showed up to that step.
+fn check_by_playing(changes: [Edit], start: Game) {
+  var plan = Plan.new(), state = start
+  var moves = game.wait_until_he_rests(edit state)
+  for change in changes {
+    if change is :undo or plan.try_edit(change, start) is not none { continue }
+    if change is :move(crack) {
+      if not game.work_at(edit state, crack) { return }
+    } else {
+      game.see_new_week(edit state)
+    }
+
+    moves += game.wait_until_he_rests(edit state)
+    expect plan.foresee(start) == Outlook { ..Outlook.of(state), moves }
+  }
+}
+
+test "after each step, he really comes to rest as the plan showed" (
+  chosen: AnyState,
+  changes: List<Edit>,
+) {
+  check_by_playing(changes, game.in_any_state(chosen))
+}
+
+test "so he does for any two moves of moss, before or after any week turns" {
+  var start = Game.new(1)
+  for _ in 0..each(0..9) { game.see_new_week(edit start) }
+  for from in Crack.all.filter(crack => start.moss.plugs_up(crack)) {
+    for to in start.moss.open_cracks() {
+      check_by_playing([:move(from), :move(to), :new_week], start)
+      check_by_playing([:move(from), :new_week, :move(to)], start)
+      check_by_playing([:new_week, :move(from), :move(to)], start)
+    }
+  }
+}
