@@ -9,6 +9,13 @@ pub const max_steps = 8
 // In `new_week`, the weather turns to the forecast.
 pub type Step = open(Crack) | plug(Crack) | new_week
 
+fn Step.crack(self) -> Crack? {
+  match self {
+    :open(crack) | :plug(crack) => crack
+    :new_week => none
+  }
+}
+
 // `move` adds a step that opens the crack if it's plugged by then, and plugs it if it's open.
 pub type Edit = move(Crack) | new_week | undo
 
@@ -78,4 +85,48 @@ fn move_at(crack: Crack, moss: Moss) -> Step {
   }
 
   if moss.plugs_up(crack) { :open(crack) } else { :plug(crack) }
+}
+
+// Crosses off what a turn has done. Returns whether she dropped the plan by moving some other moss.
+pub fn Plan.follow(edit self, before: Game, after: Game) -> Bool {
+  // She drops a plan just by moving moss that isn't the first that it lists.
+  spec listed = (old @steps).filter(step => step is not :new_week)
+  spec moved = crack_moved(before.moss, after.moss)
+  claim result == (old @steps.size > 0 and moved is not none and listed.first()?.crack() != moved)
+  claim if result { @steps.is_empty() }
+
+  // Otherwise a move of moss crosses off the first, and a new week its own step.
+  claim if not result and old @steps.size > 0 {
+    @steps.filter(step => step is not :new_week) == if moved is none { listed } else { listed[1..] }
+  }
+
+  claim @steps.has(:new_week)
+    == (not result and (old @steps).has(:new_week) and before.turn / 100 == after.turn / 100)
+  claim if moved is none and before.turn / 100 == after.turn / 100 { identical(self, old self) }
+
+  if @steps.is_empty() { return false }
+  if crack_moved(before.moss, after.moss) is some(crack) {
+    if @steps.find_where(step => step is not :new_week) is some(at)
+        and @steps[at].crack() == crack {
+      _ = @steps.remove(at)
+    } else {
+      @steps.clear()
+      return true
+    }
+  }
+
+  if weather.week_of(after.turn) != weather.week_of(before.turn) {
+    @steps.retain(step => step is not :new_week)
+  }
+
+  false
+}
+
+fn crack_moved(before: Moss, after: Moss) -> Crack? {
+  claim match result {
+    some(crack) => before.plugs_up(crack) != after.plugs_up(crack)
+    none => every crack: Crack { before.plugs_up(crack) == after.plugs_up(crack) }
+  }
+
+  Crack.all.first_where(crack => before.plugs_up(crack) != after.plugs_up(crack))
 }

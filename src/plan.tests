@@ -74,3 +74,37 @@ test "so he does for any two moves of moss, before or after any week turns" {
     }
   }
 }
+
+// Makes a plan, and then plays a turn. Returns the steps that remain, and whether it was dropped.
+fn followed(changes: List<Edit>, worked: Crack?, is_new_week: Bool) -> (List<Step>, Bool) {
+  before = Game.new(1)
+  var plan = Plan.new(), after = copy before
+  for change in changes { plan.revise(change, before) }
+  if worked is some(crack) { expect game.work_at(edit after, crack) } else { after.play(:wait) }
+  if is_new_week { game.see_new_week(edit after) }
+  is_dropped = plan.follow(before, after)
+  (plan.steps, is_dropped)
+}
+
+test followed {
+  [:new_week, :move(:west)], none, false                   => ([:new_week, :open(:west)], false)
+  [:move(:west), :move(:west), :move(:west)], :west, false => ([:plug(:west), :open(:west)], false)
+  [:new_week, :move(:west)], :west, false                  => ([:new_week], false)
+  [:move(:west), :new_week, :move(:west)], none, true      => ([:open(:west), :plug(:west)], false)
+  [:move(:west), :new_week, :move(:west)], :west, true     => ([:plug(:west)], false)
+  [:move(:west), :move(:west), :move(:east)], :east, false => ([], true)
+  [:new_week], :east, false                                => ([], true)
+  [:new_week], :east, true                                 => ([], true)
+  [], :east, false                                         => ([], false)
+}
+
+test "a new week crosses off its step, even if the weather stays the same" {
+  var number: u32 = 0
+  while Game.new(number).winter.by_week[1] != Game.new(number).winter.by_week[2] { number += 1 }
+  var state = Game.new(number), plan = Plan.new()
+  game.see_new_week(edit state)
+  plan.revise(:new_week, state)
+  before = state
+  game.see_new_week(edit state)
+  expect not plan.follow(before, state) and plan.steps == []
+}
