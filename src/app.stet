@@ -1,6 +1,7 @@
 // What the player sees besides the game itself.
 import ./den
 import ./game { Action, Game }
+import ./plan { Plan }
 import ./words
 import ./sleep
 
@@ -13,6 +14,11 @@ pub type App {
   pub readonly game: Game,
   pub readonly message: Text = "",
   pub mode: Mode = :reading_help,
+  pub readonly plan: Plan = Plan.new(),
+  // The plan stays open behind the help and the question about quitting, so it isn't a Mode.
+  pub readonly is_planning: Bool = false,
+  // It has a message of its own, so that the news is still there when it closes.
+  pub readonly plan_message: Text = "",
 }
 
 pub fn App.new(winter_number: u32) -> App { App { winter_number, game: Game.new(winter_number) } }
@@ -46,7 +52,8 @@ pub fn App.act(edit self, action: Action) {
     return
   }
 
-  @message = words.news(before, @game)
+  has_dropped_plan = @plan.follow(before, @game)
+  @message = words.news(before, @game, has_dropped_plan)
   if action is not :sleep { return }
   match sleep.alarm(before, @game) {
     some(alarm) => @message = "{words.waking(alarm)} {@message}"
@@ -57,3 +64,12 @@ pub fn App.act(edit self, action: Action) {
 }
 
 pub fn App.wake(edit self) { (@mode, @message) = (:awake, "You wake up.") }
+
+pub fn App.open_plan(edit self) { @is_planning = true }
+
+pub fn App.revise_plan(edit self, change: plan.Edit) {
+  @plan_message = ""
+  @plan.revise(change, @game) catch refusal { @plan_message = words.plan_refusal(refusal) }
+}
+
+pub fn App.close_plan(edit self) { (@is_planning, @plan_message) = (false, "") }

@@ -16,6 +16,9 @@ pub table Crack | cell: Cell                   | wall: Direction? {
   roof_east     | Cell { column: 19, row: 8 }  | none
 }
 
+// The plan numbers the cracks from 1.
+pub fn Crack.number(self) -> Int { Int(self) + 1 }
+
 // Returns the crack that a vole can reach. The roof is too high unless she's standing on the bear.
 pub fn within_reach(from: Cell, lying: Posture) -> Crack? {
   Crack.all.first_where(

@@ -62,6 +62,11 @@ pub fn Game.new(seed: u32) -> Game {
   }
 }
 
+// Returns a copy to draw, in which he and the moss are as a plan would leave them.
+pub fn Game.imagined(self, sleeper: Bear, moss: Moss) -> Game {
+  Game { ..self, bear: sleeper, moss, itches: [] }
+}
+
 pub fn Game.is_door_blocked(self) -> Bool { @bear.covers(den.doorstep) }
 
 pub fn Game.is_shut_in(self) -> Bool { @vole == den.nest and @is_door_blocked() }

@@ -4,6 +4,7 @@ import ./den { Cell }
 import ./comfort { Nuisance }
 import ./cracks { Crack }
 import ./game { Game }
+import ./outlook { Outlook }
 import ./palette
 import ./posture { Part }
 import ./seeds { Cache }
@@ -48,8 +49,26 @@ pub table Sign | kind: comfort.Kind | on_floor: Str | on_fur: Str {
   faint_itch   | :tickle            | "''"          | "'░"
 }
 
-pub fn draw(edit frame: Frame, game: Game) {
-  nuisances = game.nuisances()
+pub fn draw(edit frame: Frame, game: Game) { draw_cells(edit frame, game, game.nuisances()) }
+
+// Draws the den as a plan would leave it, with each crack's number before half of its symbol.
+pub fn draw_plan(edit frame: Frame, game: Game, ahead: Outlook) {
+  imagined = game.imagined(ahead.bear, ahead.moss)
+  draw_cells(edit frame, imagined, ahead.nuisances())
+  for crack in Crack.all {
+    // She can stand right under a crack in the roof, and both have to show.
+    cell = if crack.cell == game.vole { crack.cell.toward(:east) } else { crack.cell }
+    tile = crack_tile(imagined, crack)
+    frame.put(
+      cell.column * 2,
+      cell.row,
+      "{crack.number()}{tile.glyph.first_bytes(1)}",
+      tile.style(),
+    )
+  }
+}
+
+fn draw_cells(edit frame: Frame, game: Game, nuisances: [Nuisance]) {
   for cell in den.cells {
     tile = tile_at(game, cell, nuisances)
     frame.put(cell.column * 2, cell.row, tile.glyph, tile.style())

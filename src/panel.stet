@@ -1,9 +1,13 @@
-// The column beside the map: how the vole is doing, and what's bothering the bear.
+// The column beside the map: how the vole is doing, and what's bothering the bear, or else her
+// plan.
 import extra/term_ui as ui
 import extra/tui { Color, Run, Style }
 import ./body
+import ./den
 import ./game { Game }
+import ./outlook { Outlook }
 import ./palette
+import ./plan { Step }
 import ./seeds { Cache }
 import ./words
 
@@ -18,6 +22,23 @@ pub fn show(game: Game) {
     stores(game)
     ui.label("")
     sleeper(game)
+  })
+}
+
+pub fn show_plan(steps: [Step], game: Game, ahead: Outlook) {
+  ui.column(width: :fixed(width), () => {
+    ui.label("Steps", style: heading)
+    if steps.is_empty() { ui.label("None yet", style: Style { dim: true }) }
+    for step in steps { ui.label(words.listed_step(step, game)) }
+    ui.label("")
+    uncovered = Cache.all.filter(cache => not ahead.bear.covers(cache.cell))
+    ui.label("Moves {ahead.moves}")
+    ui.label("Seeds uncovered {uncovered.sum(cache => game.seeds.left_in(cache))}")
+    if ahead.bear.covers(den.doorstep) {
+      ui.label("Door blocked", style: Style { color: :red, bold: true })
+    } else {
+      ui.label("Door clear")
+    }
   })
 }
 

@@ -6,6 +6,7 @@ import ./game { Action }
 import ./help
 import ./map
 import ./panel
+import ./plan
 import ./words
 
 const columns_needed = 80
@@ -26,7 +27,14 @@ pub fn show(edit app: App) {
 }
 
 fn run(edit app: App) {
-  if app.mode is :reading_help { help.show() } else { show_game(app) }
+  if app.mode is :reading_help {
+    help.show()
+  } else if app.is_planning {
+    show_plan(app)
+  } else {
+    show_game(app)
+  }
+
   if app.mode is :asleep and ui.every("sleep", sleeping_turn) { app.act(:sleep) }
   on_key(key => press(edit app, key))
 }
@@ -54,11 +62,7 @@ fn on_key(handle: fn(Key)) {
 }
 
 fn show_game(app: App) {
-  ui.row(gap: 3, () => {
-    ui.label("Winter {app.winter_number}", style: Style { bold: true })
-    ui.label(words.calendar(app.game))
-  })
-
+  top_line("Winter {app.winter_number}", app)
   ui.row(height: :fixed(map.height), gap: 1, () => {
     ui.canvas(width: :fixed(map.width), (edit frame) => map.draw(edit frame, app.game))
     panel.show(app.game)
@@ -66,10 +70,37 @@ fn show_game(app: App) {
 
   messages(app)
   ui.spacer()
-  ui.label("arrows walk  space dig/moss  t tickle  z sleep  . wait  ? help  q quit", style: Style {
-    dim: true,
+  key_line("arrows walk  space dig/moss  t tickle  z sleep  . wait  p plan  ? help  q quit")
+}
+
+fn show_plan(app: App) {
+  ahead = app.plan.foresee(app.game)
+  top_line("Your plan", app)
+  ui.row(height: :fixed(map.height), gap: 1, () => {
+    ui.canvas(width: :fixed(map.width), (edit frame) => map.draw_plan(edit frame, app.game, ahead))
+    panel.show_plan(app.plan.steps, app.game, ahead)
+  })
+
+  if app.mode is :confirming_quit {
+    ui.label(quit_question, style: prompt)
+  } else {
+    ui.label(app.plan_message)
+    ui.label("This is how he'd come to rest. No time passes while you plan.", style: prompt)
+    ui.label("A crack's number has % after it if it's plugged, and > or \\ if it's open.")
+  }
+
+  ui.spacer()
+  key_line("1-8 open/plug  f forecast weather  u undo  p or Esc close  ? help  q quit")
+}
+
+fn top_line(title: Str, app: App) {
+  ui.row(gap: 3, () => {
+    ui.label(title, style: Style { bold: true })
+    ui.label(words.calendar(app.game))
   })
 }
+
+fn key_line(keys: Str) { ui.label(keys, style: Style { dim: true }) }
 
 fn messages(app: App) {
   if app.game.outcome() is some(outcome) {
@@ -111,6 +142,21 @@ fn press(edit app: App, key: Key) {
     identical(app.game, old app.game) and (key is not :char('z') or app.mode is :startled)
   }
 
+  // Planning changes nothing in the den, and she can't fall asleep over it.
+  claim if old app.is_planning or app.is_planning { identical(app.game, old app.game) }
+  claim if app.is_planning and app.mode is :asleep {
+    old app.is_planning and old app.mode is :asleep
+  }
+
+  // p opens the plan while she's awake and the winter isn't over, and only p and Esc close it.
+  claim (app.is_planning != old app.is_planning)
+    == (old app.mode is :awake
+      and if old app.is_planning {
+        key is :char('p') | :escape
+      } else {
+        key is :char('p') and (old app.game).outcome() is none
+      })
+
   is_over = app.game.outcome() is not none
   match (app.mode, key) {
     (:confirming_quit, :char('q')) => ui.quit()
@@ -125,6 +171,9 @@ fn press(edit app: App, key: Key) {
     (:asleep | :startled, :char('z')) => {}
     (:asleep, _) => app.wake()
     (:startled, _) => app.mode = :awake
+    (:awake, :char('p') | :escape) if app.is_planning => app.close_plan()
+    (:awake, _) if app.is_planning => if edit_for(key) is some(change) { app.revise_plan(change) }
+    (:awake, :char('p')) if not is_over => app.open_plan()
     (:awake, :char('n')) if is_over => app.start_over(app.winter_number +% 1)
     (:awake, :char('r')) if is_over => app.start_over(app.winter_number)
     (:awake, _) => if action_for(key) is some(action) { app.act(action) }
@@ -141,4 +190,18 @@ table action_for(key: Key) -> Action? {
   :char('z')                         => :sleep
   :char('.')                         => :wait
   else                               => none
+}
+
+table edit_for(key: Key) -> plan.Edit? {
+  :char('1') => :move(:north_west)
+  :char('2') => :move(:north_east)
+  :char('3') => :move(:east)
+  :char('4') => :move(:south_east)
+  :char('5') => :move(:south_west)
+  :char('6') => :move(:west)
+  :char('7') => :move(:roof_west)
+  :char('8') => :move(:roof_east)
+  :char('f') => :new_week
+  :char('u') => :undo
+  else       => none
 }

@@ -1,8 +1,9 @@
 // What the game says to the player.
 import ./comfort { Kind }
-import ./cracks
+import ./cracks { Crack }
 import ./den
 import ./game { Game, Outcome, Refusal }
+import ./plan { Step }
 import ./posture { Part, Pose }
 import ./seeds
 import ./sleep { Alarm }
@@ -21,6 +22,37 @@ pub table refusal(reason: Refusal) -> Str {
   :not_ticklish      => "The fur on his back is too thick. Try a paw, an ear or his nose."
   :not_in_nest       => "You can only sleep in your nest."
   :game_over         => "This winter is over."
+}
+
+pub fn plan_refusal(reason: plan.Refusal) -> Text {
+  match reason {
+    :no_moss => refusal(:no_moss)
+    :already_plugged => refusal(:already_plugged)
+    :has_new_week => "The forecast reaches only one week ahead, and your plan has it already."
+    :last_week => "This is the last week, so there's no more weather to plan for."
+    :full => "A plan can have only {plan.max_steps} steps. Press u to take one back."
+    :no_steps => "There's no step to take back."
+  }
+}
+
+table crack_name(crack: Crack) -> Str {
+  :north_west => "north-west"
+  :north_east => "north-east"
+  :east       => "east"
+  :south_east => "south-east"
+  :south_west => "south-west"
+  :west       => "west"
+  :roof_west  => "west roof"
+  :roof_east  => "east roof"
+}
+
+// A step as the panel lists it.
+pub fn listed_step(step: Step, game: Game) -> Text {
+  match step {
+    :open(crack) => "Open {crack_name(crack)} ({crack.number()})"
+    :plug(crack) => "Plug {crack_name(crack)} ({crack.number()})"
+    :new_week => "Wait for {game.forecast().title}"
+  }
 }
 
 pub table waking(alarm: Alarm) -> Str {
@@ -76,7 +108,7 @@ pub fn complaints(game: Game) -> List<Text> {
 }
 
 // Tells what has happened between two moments.
-pub fn news(before: Game, after: Game) -> Text {
+pub fn news(before: Game, after: Game, has_dropped_plan: Bool) -> Text {
   var told = List<Text>()
   if after.body.bruises > before.body.bruises {
     told.push("He comes down on you! You wriggle out, bruised.")
@@ -86,6 +118,7 @@ pub fn news(before: Game, after: Game) -> Text {
     told.push(if after.moss.is_carried { "You tug the moss out." } else { "You plug the crack." })
   }
 
+  if has_dropped_plan { told.push("You drop your plan.") }
   if after.seeds.buried != before.seeds.buried { told.push("You dig up a seed.") }
   if after.vole == den.nest and before.seeds.cheeks > 0 {
     told.push("You empty your cheeks into the nest.")

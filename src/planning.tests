@@ -1,0 +1,151 @@
+// Planning, as a player sees it at the keyboard.
+import extra/term_ui as ui
+import ./app { App }
+import ./den
+import ./game { Game }
+import ./posture { Posture }
+import ./view
+
+// The first turn of winter 1, with the help page closed.
+fn first_turn() -> App {
+  var shown = App.new(1)
+  _ = press(edit shown, " ")
+  shown
+}
+
+// Types these keys, and returns the text on the screen.
+fn press(edit shown: App, keys: Str) -> Text {
+  var session = ui.Session.new((80, 24))
+  session.send_keys(keys)
+  session.render((edit provider) => with ui.View = edit provider { view.show(edit shown) }).text()
+}
+
+fn screen_after(keys: Str) -> Text {
+  var shown = first_turn()
+  press(edit shown, keys)
+}
+
+// The lines beside the map, without the blank ones.
+fn panel(screen: Str) -> List<Text> {
+  screen.lines()[1..=den.rows]
+    .map(line => columns(line, den.columns * 2 + 1, 80))
+    .filter(line => line != "")
+}
+
+fn columns(line: Str, from: Int, to: Int) -> Text {
+  var found = ""
+  for at, letter in line.char_list() {
+    if from <= at < to { found.push_char(letter) }
+  }
+
+  found
+}
+
+fn steps(screen: Str) -> List<Text> {
+  lines = panel(screen)
+  lines[1..lines.size - 3].filter(line => line != "None yet")
+}
+
+// The moves, the seeds uncovered and the door, as in "1, 12, clear".
+fn figures(screen: Str) -> Text {
+  [moves, seeds, door] = panel(screen).last_items(3) else panic("the panel is empty")
+  "{moves.trim_prefix("Moves ")}, {seeds.trim_prefix("Seeds uncovered ")}, {door.trim_prefix("Door ")}"
+}
+
+// The first line under the map.
+fn message(screen: Str) -> Text { screen.lines()[1 + den.rows] }
+
+fn planned_posture(shown: App) -> Posture { shown.plan.foresee(shown.game).bear.posture }
+
+test "she tries two steps, takes them back, and nothing has changed" {
+  var shown = first_turn()
+  before = press(edit shown, "")
+  opened = press(edit shown, "p")
+  expect opened.lines()[0]
+    == "Your plan   Week 1 of 10: still air   Forecast: south wind in 100 turns"
+  expect figures(opened) == "0, 0, clear" and planned_posture(shown) == posture.first
+  expect message(press(edit shown, "4")) == "You have no moss. Pull some out of another crack."
+  one_step = press(edit shown, "2")
+  expect figures(one_step) == "1, 12, clear" and message(one_step) == ""
+  expect planned_posture(shown) == Posture { pose: :sprawled, down: 1 }
+  expect message(press(edit shown, "3"))
+    == "You can carry only one tuft, and this crack is plugged already."
+  two_steps = press(edit shown, "4")
+  expect figures(two_steps) == "2, 24, blocked"
+  expect steps(two_steps) == ["Open north-east (2)", "Plug south-east (4)"]
+  expect planned_posture(shown) == Posture { pose: :paws_south, down: 1 }
+  expect press(edit shown, "uu\x1b[A p") == before and shown.game == Game.new(1)
+}
+
+test "a step can take several moves, and a ninth is refused" {
+  var shown = first_turn()
+  expect figures(press(edit shown, "p51")) == "4, 36, clear"
+  expect planned_posture(shown) == Posture { pose: :paws_north, down: -1 }
+  full = press(edit shown, "uu77777777")
+  expect figures(full) == "0, 0, clear" and steps(full).size == 8 and message(full) == ""
+  refused = press(edit shown, "7")
+  expect message(refused) == "A plan can have only 8 steps. Press u to take one back."
+  expect panel(refused) == panel(full)
+}
+
+test "it matters whether the weather turns before a step or after it" {
+  var shown = first_turn()
+  screen = press(edit shown, "p2f")
+  expect figures(screen) == "2, 12, blocked"
+  expect steps(screen) == ["Open north-east (2)", "Wait for south wind"]
+  expect message(press(edit shown, "f"))
+    == "The forecast reaches only one week ahead, and your plan has it already."
+  expect figures(press(edit shown, "uuf2")) == "3, 12, clear"
+  expect planned_posture(shown) == Posture { pose: :curled, across: -1 }
+}
+
+test "moving other moss drops the plan" {
+  var shown = first_turn()
+  screen = press(edit shown, "p6p{"k".repeat(16)}lll ")
+  expect message(screen) == "You tug the moss out. You drop your plan."
+  opened = press(edit shown, "p")
+  expect steps(opened) == [] and figures(opened) == "1, 12, clear"
+}
+
+test "shut in, she can see that one nip would only get him off the door for a moment" {
+  var shown = first_turn()
+  _ = press(
+    edit shown,
+    "{"k".repeat(16)}lll {"j".repeat(8)}h kk{"l".repeat(8)}  {"h".repeat(10)}{"j".repeat(10)}.",
+  )
+  expect shown.game.is_shut_in() and figures(press(edit shown, "p")) == "0, 12, blocked"
+  expect figures(press(edit shown, "ptp")) == "2, 12, blocked"
+  expected = planned_posture(shown)
+  _ = press(edit shown, "p.....")
+  expect not shown.game.is_door_blocked()
+  _ = press(edit shown, "......")
+  expect shown.game.bear.posture == expected and shown.game.bear.stir is none
+}
+
+test "Esc closes the plan as p does, and keeps its steps and the news" {
+  expect screen_after("jp2\x1b") == screen_after("jp2p")
+  expect message(screen_after("jp23p")) == "The earth is frozen hard."
+  expect screen_after("jp23pp") == screen_after("jp2")
+}
+
+test "the help and the question about quitting come back to the plan" {
+  expect screen_after("kp23?").contains("Press space to go on.")
+  expect screen_after("kp23q").contains("Press q again to quit")
+  expect screen_after("kp23" + each("? ", "?p", "?2", "q ", "qu", "?q ")) == screen_after("kp23")
+}
+
+test "other keys do nothing in the plan" {
+  expect screen_after("kp23" + each("hjklwasd", " \r", "tz.", "nr", "09P", "\x1b[B"))
+    == screen_after("kp23")
+  expect message(screen_after("pu")) == "There's no step to take back."
+}
+
+test "p only wakes her if she's asleep, and does nothing once the winter is over" {
+  expect message(screen_after("zp")) == "You wake up."
+  dead = "k" + ".".repeat(100)
+  expect screen_after(dead + "p") == screen_after(dead)
+}
+
+test "a new or restarted winter has no steps" {
+  expect steps(screen_after("p2pk{".".repeat(100)}{each("n", "r")}p")) == []
+}
