@@ -458,13 +458,15 @@ pub fn wait_until_he_rests(edit state: Game) -> Int {
   moves
 }
 
-// Moves the moss in a real turn, by putting her at the crack. Returns false if she couldn't reach
-// it from anywhere, as happens to one in the roof when he isn't under it.
+// Moves the moss in a real turn, by putting her at the crack just for that turn. Returns false if
+// she couldn't reach it from anywhere, as happens to one in the roof when he isn't under it.
 pub fn work_at(edit state: Game, crack: Crack) -> Bool {
+  stood = state.vole
   state.vole = den.cells.first_where(
     cell => den.is_floor(cell) and cracks.within_reach(cell, state.bear.posture) == crack
   ) else return false
   state.play_in_fixed_week(:work)
+  state.vole = stood
   true
 }
 

@@ -159,9 +159,9 @@ fn Legend.symbol_on(self, state: Game, cell: Cell) -> Look? {
   if cell == den.nest { @nest } else { none }
 }
 
-fn check_map(screen: Screen, state: Game, legend: Legend) {
+fn check_map(screen: Screen, state: Game, legend: Legend, cells: [Cell]) {
   nuisances = state.nuisances()
-  for cell in den.cells {
+  for cell in cells {
     look = screen.look_at(cell)
     is_covered = state.bear.covers(cell)
     will_be_covered = (state.bear.stir?.to else state.bear.posture).covers(cell)
@@ -368,7 +368,7 @@ test "the screen tells the truth" {
   var before = Game.new(u32(number))
   var ended = watch(number, (edit shown) => {
     screen = Screen.of(edit shown)
-    check_map(screen, shown.game, legend)
+    check_map(screen, shown.game, legend, den.cells)
     check_panel(screen, shown.game)
     check_warnings(screen, shown.game)
     check_hint(screen, shown.game)
@@ -412,4 +412,82 @@ test "those winters show her in every kind of trouble, and the caches in every s
   expect is_ever(it => has_cache(it, (count, cell) => count > 0 and it.bear.is_leaving(cell)))
   expect is_ever(it => has_cache(it, (count, cell) => 0 < count < 10 and it.bear.covers(cell)))
   expect is_ever(it => has_cache(it, (count, cell) => 0 < count < 10 and not it.bear.covers(cell)))
+}
+
+// The cracks in the order of their keys.
+const numbered = [
+  Crack.north_west,
+  :north_east,
+  :east,
+  :south_east,
+  :south_west,
+  :west,
+  :roof_west,
+  :roof_east,
+]
+
+// Compares the plan with a game in which she has carried it out.
+fn check_plan(screen: Screen, played: Game, moves: Int, legend: Legend) {
+  var labeled = List<Cell>()
+  for at, crack in numbered {
+    cell = if crack.cell == played.vole { crack.cell.toward(:east) } else { crack.cell }
+    sign = if played.moss.plugs_up(crack) {
+      "%"
+    } else if den.is_floor(crack.cell) {
+      "\\"
+    } else {
+      ">"
+    }
+
+    expect screen.look_at(cell).glyph == "{at + 1}{sign}"
+    labeled.push(cell)
+  }
+
+  check_map(screen, played, legend, den.cells.filter(cell => not labeled.has(cell)))
+  uncovered = Cache.all.filter(cache => not played.bear.covers(cache.cell))
+  expect screen.panel().filter(line => line != "").last_items(3) == [
+    "Moves {moves}",
+    "Seeds uncovered {uncovered.sum(cache => played.seeds.left_in(cache))}",
+    if played.is_door_blocked() { "Door blocked" } else { "Door clear" },
+  ]
+  expect not List.filled_by(24, row => screen.text(row)).any(line => line.contains("…"))
+}
+
+// Opens the plan, adds a move at this crack and then the new week if they're allowed, and checks
+// the screen each time.
+fn check_planning(start: App, crack: Crack, legend: Legend) {
+  var shown = copy start, played = start.game
+  var moves = game.wait_until_he_rests(edit played)
+  shown.open_plan()
+  check_plan(Screen.of(edit shown), played, moves, legend)
+  check_calendar(Screen.of(edit shown), start.game)
+  if played.moss.can_move(crack) and game.work_at(edit played, crack) {
+    shown.revise_plan(:move(crack))
+    moves += game.wait_until_he_rests(edit played)
+    check_plan(Screen.of(edit shown), played, moves, legend)
+  }
+
+  if start.game.turn >= 900 { return }
+  shown.revise_plan(:new_week)
+  game.see_new_week(edit played)
+  moves += game.wait_until_he_rests(edit played)
+  check_plan(Screen.of(edit shown), played, moves, legend)
+}
+
+test "the plan shows the den as it is once she has carried it out" {
+  set_time_limit(120s)
+  legend = Legend.read()
+  _ = watch(each(0..winters), (edit shown) => if shown.game.turn % 5 == 0 {
+    check_planning(shown, numbered[shown.game.turn % 8], legend)
+  })
+}
+
+test "under a crack in the roof, both she and its number are on the plan" {
+  (crack, way, steps) =
+    each((Crack.roof_west, den.Direction.west, 6), (Crack.roof_east, den.Direction.east, 3))
+  var shown = App.new(1)
+  while shown.game.vole.row > crack.cell.row { shown.act(:walk(:north)) }
+  for _ in 0..steps { shown.act(:walk(way)) }
+  expect shown.game.vole == crack.cell
+  check_planning(shown, crack, Legend.read())
 }
