@@ -72,4 +72,7 @@ pub fn App.revise_plan(edit self, change: plan.Edit) {
   @plan.revise(change, @game) catch refusal { @plan_message = words.plan_refusal(refusal) }
 }
 
-pub fn App.close_plan(edit self) { (@is_planning, @plan_message) = (false, "") }
+pub fn App.close_plan(edit self) {
+  @plan.remember(@game)
+  (@is_planning, @plan_message) = (false, "")
+}

@@ -475,3 +475,10 @@ pub fn see_new_week(edit state: Game) {
   (state.turn, state.body) = (state.turn / 100 * 100 + 99, Body {})
   state.play(:wait)
 }
+
+// Returns a game in which she's freezing, on the last turn before a north wind.
+pub fn as_the_week_ends(sleeper: Bear, vole: Cell) -> Game {
+  var seed: u32 = 0
+  while Winter.new(seed).by_week[1] != :north_wind { seed += 1 }
+  Game { ..Game.new(seed), turn: 99, bear: sleeper, vole, body: Body { warmth: 20 } }
+}

@@ -34,6 +34,13 @@ pub fn Outlook.settle(edit self) {
   while not @is_at_rest() { @pass_turn() }
 }
 
+// Whether he'd still move, were she only to wait.
+pub fn will_move(game: Game) -> Bool {
+  var ahead = Outlook.of(game)
+  ahead.settle()
+  ahead.moves > 0
+}
+
 fn Outlook.pass_turn(edit self) {
   if @bear.stir?.turns_left == 1 { @moves += 1 }
   @itches = comfort.faded(@itches)

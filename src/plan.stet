@@ -2,6 +2,7 @@
 import ./cracks { Crack, Moss }
 import ./game { Game }
 import ./outlook { Outlook }
+import ./posture { Posture }
 import ./weather
 
 pub const max_steps = 8
@@ -23,7 +24,8 @@ pub type Edit = move(Crack) | new_week | undo
 pub type Refusal = no_moss | already_plugged | has_new_week | last_week | full | no_steps
 
 // Each step can be taken after those before it, starting from the game as it is now.
-pub type Plan { pub readonly steps: List<Step> = [] }
+// `shown` is how the plan had him lying when she last closed it.
+pub type Plan { pub readonly steps: List<Step> = [], pub readonly shown: Posture? = none }
   claim @steps.size <= 8
   claim @steps.count(step => step is :new_week) <= 1
 
@@ -86,6 +88,11 @@ fn move_at(crack: Crack, moss: Moss) -> Step {
 
   if moss.plugs_up(crack) { :open(crack) } else { :plug(crack) }
 }
+
+pub fn Plan.remember(edit self, game: Game) { @shown = @foresee(game).bear.posture }
+
+// Whether the steps that remain would still leave him lying as she was shown.
+pub fn Plan.holds(self, game: Game) -> Bool { @shown == @foresee(game).bear.posture }
 
 // Crosses off what a turn has done. Returns whether she dropped the plan by moving some other moss.
 pub fn Plan.follow(edit self, before: Game, after: Game) -> Bool {

@@ -1,10 +1,13 @@
 // Planning, as a player sees it at the keyboard.
 import extra/term_ui as ui
 import ./app { App }
-import ./den
+import ./bear
+import ./cracks
+import ./den { Cell }
 import ./game { Game }
 import ./posture { Posture }
 import ./view
+import ./words
 
 // The first turn of winter 1, with the help page closed.
 fn first_turn() -> App {
@@ -55,6 +58,13 @@ fn figures(screen: Str) -> Text {
 // The first line under the map.
 fn message(screen: Str) -> Text { screen.lines()[1 + den.rows] }
 
+// The line under the map that's about her plan, if there is one.
+fn plan_line(screen: Str) -> Text? {
+  screen.lines()[1 + den.rows..]
+    .first_where(line => line.starts_with("Plan") or line.starts_with("Your plan"))
+    .map(line => copy line)
+}
+
 fn planned_posture(shown: App) -> Posture { shown.plan.foresee(shown.game).bear.posture }
 
 test "she tries two steps, takes them back, and nothing has changed" {
@@ -103,6 +113,7 @@ test "moving other moss drops the plan" {
   var shown = first_turn()
   screen = press(edit shown, "p6p{"k".repeat(16)}lll ")
   expect message(screen) == "You tug the moss out. You drop your plan."
+    and plan_line(screen) is none
   opened = press(edit shown, "p")
   expect steps(opened) == [] and figures(opened) == "1, 12, clear"
 }
@@ -148,4 +159,92 @@ test "p only wakes her if she's asleep, and does nothing once the winter is over
 
 test "a new or restarted winter has no steps" {
   expect steps(screen_after("p2pk{".".repeat(100)}{each("n", "r")}p")) == []
+}
+
+const open_north_east = "Plan: open the north-east crack."
+const settle_first = " Let him settle first."
+const no_longer_holds = "Your plan no longer holds. Press p."
+
+test "the line under the map leads her through the plan" {
+  var shown = first_turn()
+  expect plan_line(press(edit shown, "p24p")) == open_north_east
+  expect plan_line(press(edit shown, "k".repeat(7))) == open_north_east + settle_first
+  expect shown.game.bear.stir is not none
+  expect plan_line(press(edit shown, "k".repeat(9) + "lll")) == open_north_east
+  expect plan_line(press(edit shown, " ")) == "Plan: plug the south-east crack." + settle_first
+  expect plan_line(press(edit shown, ".....")) == "Plan: plug the south-east crack."
+  expect shown.game.bear.posture == Posture { pose: :sprawled, down: 1 }
+  opened = press(edit shown, "p")
+  expect steps(opened) == ["Plug south-east (4)"] and figures(opened) == "1, 24, blocked"
+}
+
+test "a tickle spoils the plan, until she has seen where it leads now" {
+  var shown = first_turn()
+  expect plan_line(press(edit shown, "p2pkkkllll")) == open_north_east + settle_first
+  expect plan_line(press(edit shown, "t")) == no_longer_holds
+  expect figures(press(edit shown, "p")) == "2, 12, clear"
+  expect planned_posture(shown) == Posture { pose: :curled }
+  expect plan_line(press(edit shown, "p")) == open_north_east + settle_first
+}
+
+test "a new week is crossed off if she planned for it, and otherwise can spoil the plan" {
+  (keys, before, after) = each(
+    ("pf2p", "Plan: wait for the new week.", "{open_north_east}{settle_first}"),
+    ("p2p", open_north_east, "{no_longer_holds}"),
+  )
+  var shown = first_turn()
+  expect plan_line(press(edit shown, "{keys}{".".repeat(30)}kkkkk{".".repeat(64)}")) == before
+  expect shown.game.turn == 99 and plan_line(press(edit shown, ".")) == after
+}
+
+fn plan_line_after(keys: Str) -> Text? { plan_line(screen_after(keys)) }
+
+test plan_line_after {
+  "pp"                            => none
+  "p21p"                          => "Plan: open the north-east crack."
+  "p3p"                           => "Plan: open the east crack."
+  "p5p"                           => "Plan: open the south-west crack."
+  "p6p"                           => "Plan: open the west crack."
+  "p7p"                           => "Plan: open the west roof crack."
+  "p7pz"                          => "Plan: open the west roof crack."
+  "p7pk{".".repeat(100)}"         => none
+  "p2p{"k".repeat(16)}lll "       => none
+  "p21p{"k".repeat(16)}lll ....." => "Plan: plug the north-west crack."
+  "p28p{"k".repeat(16)}lll ....." => "Plan: plug the east roof crack."
+}
+
+test "the line gives way to the news, a warning and a hint, but only if they fill the room" {
+  news_rows = each(0, 1, 2)
+  has_hint = each(false, true)
+  sleeper =
+    bear.every_stir().first_where(it => it.threatens(den.doorstep)) else panic("he never does")
+  var state = game.at_home_with(sleeper)
+  if not has_hint {
+    state = game.as_the_week_ends(sleeper, Cell { column: 14, row: 1 })
+  }
+
+  warning = words.warning(state) else panic("she isn't warned")
+  var shown = app.showing(state, "Some news. ".repeat(news_rows * 7))
+  screen = press(edit shown, "p2p")
+  expect (words.hint(state) != "") == has_hint and screen.contains(words.hint(state))
+  expect screen.count("Some news.") == news_rows * 7 and screen.contains(warning)
+  expect (plan_line(screen) is none) == (news_rows == 2 and has_hint)
+  expect screen.lines()[23].ends_with("p plan  ? help  q quit") and not screen.contains("…")
+}
+
+test "the most news that a turn can bring still fits, with a warning and a hint" {
+  var longest = 0
+  for sleeper in bear.every_stir().filter(it => it.stir?.turns_left == 1) {
+    for cell in den.cells.filter(cell => sleeper.threatens(cell)) {
+      if cracks.within_reach(cell, sleeper.posture) is none { continue }
+      var shown = app.showing(game.as_the_week_ends(sleeper, cell), "")
+      screen = press(edit shown, "p7p ")
+      expect screen.lines()[23].ends_with("q quit") and not screen.contains("…")
+      expect screen.contains(words.hint(shown.game))
+      longest = max(longest, shown.message.size)
+    }
+  }
+
+  expect longest
+    == "He comes down on you! You wriggle out, bruised. You tug the moss out. You drop your plan. The weather turns to north wind. He has moved off some of your seeds!".size
 }

@@ -69,7 +69,7 @@ fn show_game(app: App) {
   })
 
   messages(app)
-  ui.spacer()
+  plan_line(app)
   key_line("arrows walk  space dig/moss  t tickle  z sleep  . wait  p plan  ? help  q quit")
 }
 
@@ -119,8 +119,17 @@ fn messages(app: App) {
     }
 
     hint = if app.mode is :startled { "Press space to get up." } else { words.hint(app.game) }
-    ui.label(hint, style: prompt)
+    if hint != "" { ui.label(hint, style: prompt) }
   }
+}
+
+// A canvas takes only the rows that the messages leave, so this gives way to them.
+fn plan_line(app: App) {
+  ui.canvas((edit frame) => {
+    if app.game.outcome() is none and words.next_step(app.plan, app.game) is some(line) {
+      frame.put(0, 0, line, Style { color: :green })
+    }
+  })
 }
 
 fn press(edit app: App, key: Key) {

@@ -3,7 +3,8 @@ import ./comfort { Kind }
 import ./cracks { Crack }
 import ./den
 import ./game { Game, Outcome, Refusal }
-import ./plan { Step }
+import ./outlook
+import ./plan { Plan, Step }
 import ./posture { Part, Pose }
 import ./seeds
 import ./sleep { Alarm }
@@ -52,6 +53,23 @@ pub fn listed_step(step: Step, game: Game) -> Text {
     :open(crack) => "Open {crack_name(crack)} ({crack.number()})"
     :plug(crack) => "Plug {crack_name(crack)} ({crack.number()})"
     :new_week => "Wait for {game.forecast().title}"
+  }
+}
+
+// Returns what she has to do next to carry out her plan, if any steps remain.
+pub fn next_step(planned: Plan, game: Game) -> Text? {
+  // She's given a step just while the steps would leave him as she was shown.
+  claim (result is none) == planned.steps.is_empty()
+  claim says(result, "Plan: ")
+    == (planned.steps.size > 0 and planned.shown == planned.foresee(game).bear.posture)
+
+  step = try planned.steps.first()
+  if not planned.holds(game) { return "Your plan no longer holds. Press p." }
+  advice = if outlook.will_move(game) { " Let him settle first." } else { "" }
+  match step {
+    :open(crack) => "Plan: open the {crack_name(crack)} crack.{advice}"
+    :plug(crack) => "Plan: plug the {crack_name(crack)} crack.{advice}"
+    :new_week => "Plan: wait for the new week."
   }
 }
 
