@@ -1,7 +1,7 @@
 # Notes
 
 ## Open questions
-None.
+- Is he "at rest" while an itch is still fading? I took it that he isn't. A footstep that's too faint to move him can still tip his answer to a move of moss, about one time in fifty when she stands on a ticklish part at a crack, and then he ends up where the plan didn't show. So the line under the map also says "Let him settle first." when she's at the crack and that would happen, though the ticket asks for it only if he'd still move.
 
 ## Rules that must always hold
 1. Sore or not, the bear always chooses the most comfortable neighboring posture that fits the den, and stays put if none is better than the one he's in.
@@ -44,5 +44,5 @@ None.
 - The plan's "Moves" are all that he'd make from now, counting a stir that's under way, and "Seeds uncovered" are those in the caches that he'd be off.
 - Closing the plan keeps its steps, and opening it tries them afresh from the present. A new or restarted winter has none.
 - Making the first move of moss that's listed crosses it off, even if `f` stands before it. Any other move of moss drops all the steps, with the news "You drop your plan." A new week crosses off `f` wherever it stands, even if the weather stays the same.
-- While steps remain and the winter isn't over, a line under the map gives the first. A step of moss adds "Let him settle first." if he'd still move were she only to wait. If the steps would leave him lying otherwise than the plan showed when she last closed it, the line says instead that the plan no longer holds. It's left out when the news, a warning and a hint fill the room.
+- While steps remain and the winter isn't over, a line under the map gives the first. A step of moss adds "Let him settle first." if he'd still move were she only to wait, or if she's at that crack and an itch would change where the step leaves him. If the steps would leave him lying otherwise than the plan showed when she last closed it, the line says instead that the plan no longer holds. It's left out when the news, a warning and a hint fill the room.
 - A refused action takes no turn. Quitting a winter that's under way takes a second `q`. The game pauses while the terminal is too small, and only quitting works then.

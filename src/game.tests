@@ -482,3 +482,28 @@ pub fn as_the_week_ends(sleeper: Bear, vole: Cell) -> Game {
   while Winter.new(seed).by_week[1] != :north_wind { seed += 1 }
   Game { ..Game.new(seed), turn: 99, bear: sleeper, vole, body: Body { warmth: 20 } }
 }
+
+// Returns each way that he can be at rest in this weather, with her at a crack that she can work,
+// having just left an itch this strong where she stands.
+pub fn itching_at_a_crack(outside: Weather, strength: comfort.Strength) -> List<(Game, Crack)> {
+  var found = List<(Game, Crack)>()
+  start = in_week_of(outside)
+  for from in coaxing.resting_situations(outside).keys() {
+    for crack in from.workable() {
+      for vole in den.cells.filter(cell => cell.distance(crack.cell) <= 1) {
+        if from.lying.part_at(vole) is none | some(:back) { continue }
+        var state = Game {
+          ..start,
+          vole,
+          bear: Bear.new(from.lying),
+          moss: moss_leaving(from.open),
+        }
+
+        state.itch(vole, strength)
+        found.push((state, crack))
+      }
+    }
+  }
+
+  found
+}

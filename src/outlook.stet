@@ -1,7 +1,7 @@
 // What the bear would do if she left him in peace, worked out on a copy of all that he answers to.
 import ./bear { Bear }
 import ./comfort { Nuisance }
-import ./cracks { Moss }
+import ./cracks { Crack, Moss }
 import ./game { Game }
 import ./weather { Weather }
 
@@ -34,11 +34,16 @@ pub fn Outlook.settle(edit self) {
   while not @is_at_rest() { @pass_turn() }
 }
 
-// Whether he'd still move, were she only to wait.
-pub fn will_move(game: Game) -> Bool {
-  var ahead = Outlook.of(game)
-  ahead.settle()
-  ahead.moves > 0
+// Opens or plugs a crack, and lets him settle.
+pub fn Outlook.move_moss(edit self, crack: Crack) {
+  @moss.move(crack)
+  @settle()
+}
+
+// Turns the weather, and lets him settle.
+pub fn Outlook.change_weather(edit self, outside: Weather) {
+  @outside = outside
+  @settle()
 }
 
 fn Outlook.pass_turn(edit self) {

@@ -17,6 +17,21 @@ fn Step.crack(self) -> Crack? {
   }
 }
 
+// Whether she should let him settle before this move of moss.
+pub fn Step.is_too_soon(self, game: Game) -> Bool {
+  crack = @crack() else return false
+  var patient = Outlook.of(game), hasty = Outlook.of(game)
+  patient.settle()
+  if patient.moves > 0 { return true }
+
+  // An itch that's too faint to move him can still tip his answer to the moss. That matters only if
+  // she could move it now.
+  if cracks.within_reach(game.vole, game.bear.posture) != crack { return false }
+  patient.move_moss(crack)
+  hasty.move_moss(crack)
+  hasty.bear != patient.bear
+}
+
 // `move` adds a step that opens the crack if it's plugged by then, and plugs it if it's open.
 pub type Edit = move(Crack) | new_week | undo
 
@@ -39,11 +54,9 @@ pub fn Plan.foresee(self, game: Game) -> Outlook {
   ahead.settle()
   for step in @steps {
     match step {
-      :open(crack) | :plug(crack) => ahead.moss.move(crack)
-      :new_week => ahead.outside = game.forecast()
+      :open(crack) | :plug(crack) => ahead.move_moss(crack)
+      :new_week => ahead.change_weather(game.forecast())
     }
-
-    ahead.settle()
   }
 
   ahead

@@ -108,3 +108,23 @@ test "a new week crosses off its step, even if the weather stays the same" {
   game.see_new_week(edit state)
   expect not plan.follow(before, state) and plan.steps == []
 }
+
+test "at a crack, it's too soon just if he'd still move, or an itch would make the plan untrue" {
+  set_time_limit(120s)
+
+  // She has just stepped on him, or tickled him.
+  moments = game.itching_at_a_crack(each(weather.Weather.all), each(2, 12))
+  var tipped = 0
+  for (start, crack) in moments.chunks(3).map(three => three[0]) {
+    var plan = Plan.new(), waited = copy start, worked = copy start
+    plan.revise(:move(crack), start)
+    will_move = game.wait_until_he_rests(edit waited) > 0
+    worked.play(:work)
+    _ = game.wait_until_he_rests(edit worked)
+    is_untrue = worked.bear != plan.foresee(start).bear
+    expect plan.steps[0].is_too_soon(start) == (will_move or is_untrue)
+    if is_untrue and not will_move { tipped += 1 }
+  }
+
+  expect tipped > 0
+}

@@ -248,3 +248,20 @@ test "the most news that a turn can bring still fits, with a warning and a hint"
   expect longest
     == "He comes down on you! You wriggle out, bruised. You tug the moss out. You drop your plan. The weather turns to north wind. He has moved off some of your seeds!".size
 }
+
+test "she's told to let a footstep fade, if it would tip him another way than the plan showed" {
+  var shown = first_turn()
+  _ = press(edit shown, "{"k".repeat(8)}{"h".repeat(5)} {"l".repeat(7)} {".".repeat(10)}p8p")
+  expected = planned_posture(shown)
+  expect plan_line(press(edit shown, "k")) == "Plan: open the east roof crack." + settle_first
+
+  // The footstep alone wouldn't move him.
+  var idle = copy shown.game, hasty = copy shown
+  expect game.wait_until_he_rests(edit idle) == 0
+  _ = press(edit hasty, " " + ".".repeat(30))
+  expect hasty.game.bear.posture != expected
+
+  expect plan_line(press(edit shown, ".")) == "Plan: open the east roof crack."
+  _ = press(edit shown, " " + ".".repeat(30))
+  expect shown.game.bear.posture == expected
+}

@@ -3,7 +3,6 @@ import ./comfort { Kind }
 import ./cracks { Crack }
 import ./den
 import ./game { Game, Outcome, Refusal }
-import ./outlook
 import ./plan { Plan, Step }
 import ./posture { Part, Pose }
 import ./seeds
@@ -65,7 +64,7 @@ pub fn next_step(planned: Plan, game: Game) -> Text? {
 
   step = try planned.steps.first()
   if not planned.holds(game) { return "Your plan no longer holds. Press p." }
-  advice = if outlook.will_move(game) { " Let him settle first." } else { "" }
+  advice = if step.is_too_soon(game) { " Let him settle first." } else { "" }
   match step {
     :open(crack) => "Plan: open the {crack_name(crack)} crack.{advice}"
     :plug(crack) => "Plan: plug the {crack_name(crack)} crack.{advice}"
