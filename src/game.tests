@@ -6,6 +6,13 @@ import ./words
 // Returns a new game in which she's in the nest and he's like this.
 pub fn at_home_with(sleeper: Bear) -> Game { Game { ..Game.new(1), bear: sleeper } }
 
+// Returns a new game in which she has dug one seed.
+pub fn having_dug(cache: Cache) -> Game {
+  var state = Game.new(1)
+  state.seeds.dig(cache)
+  state
+}
+
 test "a step takes a turn, and bumping into a wall doesn't" {
   var game = Game.new(1)
   expect game.play(:walk(:west)) fails :wall

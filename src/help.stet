@@ -79,6 +79,9 @@ fn keys() {
   ui.label("        him until he moves")
   ui.label("z       sleep in the nest")
   ui.label(".       wait a turn")
+  ui.label("p       plan moves of moss,")
+  ui.label("        and see where he'd lie")
+  ui.label("        before you make them")
   ui.label("?       this page")
   ui.label("q       quit")
 }

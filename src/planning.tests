@@ -70,6 +70,7 @@ fn planned_posture(shown: App) -> Posture { shown.plan.foresee(shown.game).bear.
 test "she tries two steps, takes them back, and nothing has changed" {
   var shown = first_turn()
   before = press(edit shown, "")
+  expect before.contains("Press p to plan how to coax him off your seeds.")
   opened = press(edit shown, "p")
   expect opened.lines()[0]
     == "Your plan   Week 1 of 10: still air   Forecast: south wind in 100 turns"

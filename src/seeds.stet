@@ -37,6 +37,8 @@ pub fn Seeds.new() -> Seeds {
 
 pub fn Seeds.left_in(self, cache: Cache) -> Count { @buried[Int(cache)] }
 
+pub fn Seeds.is_any_dug(self) -> Bool { @buried != [per_cache; 4] }
+
 pub fn Seeds.dig(edit self, cache: Cache) {
   require @left_in(cache) > 0 and @cheeks < cheek_room
 

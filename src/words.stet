@@ -220,6 +220,11 @@ pub fn hint(game: Game) -> Str {
   claim result.contains("t to nip") == (is_shut_in and not will_be_clear)
   claim result.contains("about to move off your door") == (is_shut_in and will_be_clear)
 
+  // She's pointed to the plan only until she has dug a seed, and to sleep only after that.
+  spec has_dug = any cache: seeds.Cache { game.seeds.left_in(cache) != 12 }
+  claim if result.starts_with("Press p to plan") { not has_dug }
+  claim if result.starts_with("Press z to sleep") { has_dug }
+
   if game.vole == den.nest { return nest_hint(game) }
   if seeds.cache_at(game.vole) is some(cache) and game.seeds.left_in(cache) > 0 {
     if game.bear.covers(cache.cell) { return "Coax him off these seeds with a draft or a drip." }
@@ -254,6 +259,7 @@ fn nest_hint(game: Game) -> Str {
   }
 
   if game.body.is_cold() or game.seeds.pantry == 0 { return "" }
+  if not game.seeds.is_any_dug() { return "Press p to plan how to coax him off your seeds." }
   "Press z to sleep, which makes your seeds last three times as long."
 }
 

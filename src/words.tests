@@ -50,9 +50,16 @@ test "his soreness takes its place among his complaints, by its size, until he's
   }
 }
 
-test "she's only advised to sleep while that's wise" {
-  var state = Game.new(1)
-  expect hint(state).contains("Press z")
+test "she's advised to plan until she has dug a seed, and then to sleep, while that's wise" {
+  has_dug = each(false, true)
+  var state = if has_dug { game.having_dug(each(seeds.Cache.all)) } else { Game.new(1) }
+  expect hint(state)
+    == if has_dug {
+      "Press z to sleep, which makes your seeds last three times as long."
+    } else {
+      "Press p to plan how to coax him off your seeds."
+    }
+
   while not state.body.is_cold() { state.play(:sleep) }
   expect hint(state) == "" and warning(state) == "You're freezing. Climb onto the bear."
 }
