@@ -1,11 +1,13 @@
 // Planning, as a player sees it at the keyboard.
+import random
 import extra/term_ui as ui
 import ./app { App }
 import ./bear
-import ./cracks
+import ./cracks { Crack }
 import ./den { Cell }
 import ./game { Game }
 import ./posture { Posture }
+import ./robot { Robot }
 import ./view
 import ./words
 
@@ -265,4 +267,76 @@ test "she's told to let a footstep fade, if it would tip him another way than th
   expect plan_line(press(edit shown, ".")) == "Plan: open the east roof crack."
   _ = press(edit shown, " " + ".".repeat(30))
   expect shown.game.bear.posture == expected
+}
+
+// The ticket's rules for a plan's steps, which it keeps as the keys that added them.
+type Model { keys: List<Char> = [] }
+
+fn key_for(crack: Crack) -> Char { "12345678".char_list()[Int(crack)] }
+
+// Returns whether the key is accepted.
+fn Model.press(edit self, key: Char, state: Game) -> Bool {
+  if key == 'u' { return @keys.pop() is not none }
+  is_allowed = if Crack.all.first_where(it => key_for(it) == key) is some(crack) {
+    is_plugged = state.moss.plugs_up(crack) == (@keys.count(it => it == key) % 2 == 0)
+    is_carried = state.moss.is_carried == (@keys.count(it => it != 'f') % 2 == 0)
+    is_plugged != is_carried
+  } else {
+    not @keys.has('f') and state.turn < 900
+  }
+
+  if not is_allowed or @keys.size == 8 { return false }
+  @keys.push(key)
+  true
+}
+
+// Returns whether the plan is dropped.
+fn Model.follow(edit self, before: Game, after: Game) -> Bool {
+  had = @keys
+  for crack in Crack.all.filter(it => before.moss.plugs_up(it) != after.moss.plugs_up(it)) {
+    if had.first_where(it => it != 'f') != key_for(crack) {
+      @keys = []
+      return had.size > 0
+    }
+
+    _ = @keys.remove(if had[0] == 'f' { 1 } else { 0 })
+  }
+
+  if after.turn % 100 == 0 { @keys.retain(it => it != 'f') }
+  false
+}
+
+fn planned_keys(shown: App) -> List<Char> {
+  shown.plan.steps.map(step => match step {
+    :open(crack) | :plug(crack) => key_for(crack)
+    :new_week => 'f'
+  })
+}
+
+test "whatever she plans, the winter goes as it would have, and the steps keep to the rules" {
+  set_time_limit(120s)
+  number = u32(each(0..8))
+  var shown = App.new(number), unplanned = Game.new(number), model = Model {}
+  var player = Robot {}, rng = random.new(number)
+  while unplanned.outcome() is none {
+    if rng.below(12) == 0 {
+      shown.mode = :awake
+      _ = press(edit shown, "p")
+      for _ in 0..rng.below(8) {
+        key = "12345678fuu".char_list()[rng.below(11)]
+        expect (message(press(edit shown, "{key}")) == "") == model.press(key, unplanned)
+      }
+
+      line = plan_line(press(edit shown, "p"))
+      expect line != no_longer_holds and not shown.is_planning
+    }
+
+    before = unplanned
+    action = player.choose(before)
+    unplanned.play(action)
+    shown.act(action)
+    expect shown.game == unplanned
+    expect shown.message.contains("You drop your plan.") == model.follow(before, unplanned)
+    expect planned_keys(shown) == model.keys
+  }
 }
