@@ -10,6 +10,8 @@ pub data Nuisance { kind: Kind, cell: Cell, strength: Strength }
 
 // Returns what's left of these itches a turn later.
 pub fn faded(itches: [Nuisance]) -> List<Nuisance> {
+  claim result.sum(itch => itch.strength) == itches.sum(itch => itch.strength) - itches.size
+
   itches.filter_map(itch => Strength.of(itch.strength - 1)
     .map(strength => Nuisance { ..itch, strength }))
 }
@@ -54,6 +56,8 @@ pub fn Nuisance.bother(self, lying: Posture) -> Int {
 
 // Soreness from her nips counts in full for as long as any part of him is on the doorstep.
 pub fn discomfort(lying: Posture, nuisances: [Nuisance], soreness: Size = 0) -> Int {
+  claim result >= 0
+
   ache = (lying.across.abs() + lying.down.abs()) * ache_per_shuffle
   sting = if lying.covers(den.doorstep) { soreness } else { 0 }
   ache + cramp(lying.pose) + sting + nuisances.sum(nuisance => nuisance.bother(lying))

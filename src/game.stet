@@ -74,7 +74,11 @@ pub fn Game.is_shut_in(self) -> Bool { @vole == den.nest and @is_door_blocked() 
 pub fn Game.weather(self) -> Weather { @winter.on_turn(@turn) }
 
 // Next week's weather.
-pub fn Game.forecast(self) -> Weather { @winter.on_turn(@turn + weather.turns_per_week) }
+pub fn Game.forecast(self) -> Weather {
+  claim if @turn < 900 { result == @winter.by_week[@turn / 100 + 1] }
+
+  @winter.on_turn(@turn + weather.turns_per_week)
+}
 
 pub fn Game.nuisances(self) -> List<Nuisance> {
   claim result == @all_that_bothers()

@@ -135,9 +135,8 @@ pub fn Plan.follow(edit self, before: Game, after: Game) -> Bool {
     }
   }
 
-  if weather.week_of(after.turn) != weather.week_of(before.turn) {
-    @steps.retain(step => step is not :new_week)
-  }
+  is_new_week = weather.week_of(after.turn) != weather.week_of(before.turn)
+  if is_new_week { @steps = @steps.filter(step => step is not :new_week) }
 
   false
 }
