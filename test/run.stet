@@ -31,6 +31,12 @@ fn main() {
   wait_for(terminal, edit screen, "Wintering with a Bear")
   terminal.add(" k".bytes)
   wait_for(terminal, edit screen, "in 99")
+  terminal.add("p2".bytes)
+  wait_for(terminal, edit screen, "Seeds uncovered 12")
+
+  // A real Esc is only told from the start of an arrow by the pause after it.
+  terminal.add("\x1b".bytes)
+  wait_for(terminal, edit screen, "Plan: open the north-east crack.")
   terminal.add("qq".bytes)
 
   // Read to the end, since it can't end while the terminal's buffer is full.
