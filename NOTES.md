@@ -1,7 +1,7 @@
 # Notes
 
 ## Open questions
-- Is he "at rest" while an itch is still fading? I took it that he isn't. A footstep that's too faint to move him can still tip his answer to a move of moss, about one time in fifty when she stands on a ticklish part at a crack, and then he ends up where the plan didn't show. So the line under the map also says "Let him settle first." when she's at the crack and that would happen, though the ticket asks for it only if he'd still move.
+None.
 
 ## Rules that must always hold
 1. Sore or not, the bear always chooses the most comfortable neighboring posture that fits the den, and stays put if none is better than the one he's in.
@@ -14,6 +14,8 @@
 8. If I'm shut in and keep nipping, he's off the doorstep within 40 turns, however he lies and whatever the moss and the weather. If I then leave at once, I can get clear unhurt.
 9. Planning never takes a turn, or changes anything in the den.
 10. The plan never lies. If I only wait, he comes to rest where it starts from. If I take a step while he's at rest where it had him, and then only wait, he comes to rest where it showed. Both assume that the weather holds meanwhile.
+11. He isn't at rest until his itches have faded. So I'm told "Let him settle first." if he'd still move were I only to wait, or if I'm at the step's crack and an itch would change where the step leaves him.
+12. A scurry leaves everything, my plan included, just as taking the same steps one at a time would.
 
 ## Other rules
 - She wins by living until spring, and loses by freezing, starving or being squashed three times.
@@ -44,5 +46,7 @@
 - The plan's "Moves" are all that he'd make from now, counting a stir that's under way, and "Seeds uncovered" are those in the caches that he'd be off.
 - Closing the plan keeps its steps, and opening it tries them afresh from the present. A new or restarted winter has none.
 - Making the first move of moss that's listed crosses it off, even if `f` stands before it. Any other move of moss drops all the steps, with the news "You drop your plan." A new week crosses off `f` wherever it stands, even if the weather stays the same.
-- While steps remain and the winter isn't over, a line under the map gives the first. A step of moss adds "Let him settle first." if he'd still move were she only to wait, or if she's at that crack and an itch would change where the step leaves him. If the steps would leave him lying otherwise than the plan showed when she last closed it, the line says instead that the plan no longer holds. It's left out when the news, a warning and a hint fill the room.
+- While steps remain and the winter isn't over, a line under the map gives the first. A step of moss adds "Let him settle first." when rule 11 calls for it. If the steps would leave him lying otherwise than the plan showed when she last closed it, the line says instead that the plan no longer holds. It's left out when the news, a warning and a hint fill the room.
+- Shift with an arrow, or a capital `HJKL` or `WASD`, scurries. She stops after a step if the next would be refused, if it brought news, if she's on a cache that has seeds, if space has just become able to move moss, if she has come onto the doorstep from the east or the west, or if she's freezing or starving. Only a refusal of the first step is shown.
+- Wherever a walking key doesn't walk, a scurrying key does just what it does.
 - A refused action takes no turn. Quitting a winter that's under way takes a second `q`. The game pauses while the terminal is too small, and only quitting works then.
