@@ -1,7 +1,8 @@
 // What the player sees besides the game itself.
-import ./den
+import ./den { Direction }
 import ./game { Action, Game }
 import ./plan { Plan }
+import ./scurry
 import ./words
 import ./sleep
 
@@ -61,6 +62,17 @@ pub fn App.act(edit self, action: Action) {
   }
 
   if sleep.is_startling(before, @game) { @mode = :startled }
+}
+
+// Takes step after step, each an ordinary turn, until something stops her.
+pub fn App.scurry(edit self, way: Direction) {
+  loop {
+    before = @game
+    @act(:walk(way))
+
+    // A message is news, or else why the first step was refused.
+    if @message != "" or scurry.stops(before, @game, way) { return }
+  }
 }
 
 pub fn App.wake(edit self) { (@mode, @message) = (:awake, "You wake up.") }

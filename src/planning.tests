@@ -12,20 +12,20 @@ import ./view
 import ./words
 
 // The first turn of winter 1, with the help page closed.
-fn first_turn() -> App {
+pub fn first_turn() -> App {
   var shown = App.new(1)
   _ = press(edit shown, " ")
   shown
 }
 
 // Types these keys, and returns the text on the screen.
-fn press(edit shown: App, keys: Str) -> Text {
+pub fn press(edit shown: App, keys: Str) -> Text {
   var session = ui.Session.new((80, 24))
   session.send_keys(keys)
   session.render((edit provider) => with ui.View = edit provider { view.show(edit shown) }).text()
 }
 
-fn screen_after(keys: Str) -> Text {
+pub fn screen_after(keys: Str) -> Text {
   var shown = first_turn()
   press(edit shown, keys)
 }
@@ -58,10 +58,10 @@ fn figures(screen: Str) -> Text {
 }
 
 // The first line under the map.
-fn message(screen: Str) -> Text { screen.lines()[1 + den.rows] }
+pub fn message(screen: Str) -> Text { screen.lines()[1 + den.rows] }
 
 // The line under the map that's about her plan, if there is one.
-fn plan_line(screen: Str) -> Text? {
+pub fn plan_line(screen: Str) -> Text? {
   screen.lines()[1 + den.rows..]
     .first_where(line => line.starts_with("Plan") or line.starts_with("Your plan"))
     .map(line => copy line)

@@ -2,6 +2,7 @@
 import extra/term_ui as ui
 import extra/tui { Key, Style }
 import ./app { App }
+import ./den { Direction }
 import ./game { Action }
 import ./help
 import ./map
@@ -185,6 +186,7 @@ fn press(edit app: App, key: Key) {
     (:awake, :char('p')) if not is_over => app.open_plan()
     (:awake, :char('n')) if is_over => app.start_over(app.winter_number +% 1)
     (:awake, :char('r')) if is_over => app.start_over(app.winter_number)
+    (:awake, _) if scurry_for(key) is some(way) => app.scurry(way)
     (:awake, _) => if action_for(key) is some(action) { app.act(action) }
   }
 }
@@ -199,6 +201,14 @@ table action_for(key: Key) -> Action? {
   :char('z')                         => :sleep
   :char('.')                         => :wait
   else                               => none
+}
+
+table scurry_for(key: Key) -> Direction? {
+  :char('K') or :char('W') => :north
+  :char('L') or :char('D') => :east
+  :char('J') or :char('S') => :south
+  :char('H') or :char('A') => :west
+  else                     => none
 }
 
 table edit_for(key: Key) -> plan.Edit? {

@@ -1,0 +1,93 @@
+// Scurrying, as a player sees it at the keyboard.
+import ./app { App }
+import ./den
+import ./planning { first_turn, message, plan_line, press, screen_after }
+import ./robot
+import ./seeds { Cache }
+
+// Presses a key in week 1, and checks how far she goes and what the top line then counts down to.
+// Returns the text on the screen.
+fn expect_scurry(edit shown: App, key: Str, steps: Int, turns_left: Int) -> Text {
+  from = shown.game.vole
+  screen = press(edit shown, key)
+  expect robot.steps(from, shown.game.vole) == steps
+  expect screen.lines()[0].ends_with("south wind in {turns_left} turns")
+  screen
+}
+
+test "she stops for news, at a wall and at moss, and only a first step is refused aloud" {
+  (north, east) = each(("K", "L"), ("W", "D"))
+  var shown = first_turn()
+  expect message(expect_scurry(edit shown, north, steps: 12, turns_left: 88))
+    == "He has moved off some of your seeds!"
+  expect message(expect_scurry(edit shown, north, steps: 4, turns_left: 84)) == ""
+  expect expect_scurry(edit shown, east, steps: 3, turns_left: 81)
+    .contains("Space pulls the moss out of this crack.")
+  expect not expect_scurry(edit shown, east, steps: 4, turns_left: 77).contains("frozen hard")
+  expect message(expect_scurry(edit shown, east, steps: 0, turns_left: 77))
+    == "The earth is frozen hard."
+}
+
+test "she passes a crack that she can't work, and stops on the doorstep and when she's freezing" {
+  west = each("H", "A")
+  var shown = first_turn()
+  _ = press(edit shown, "k")
+  _ = expect_scurry(edit shown, "L", steps: 8, turns_left: 91)
+  _ = expect_scurry(edit shown, west, steps: 8, turns_left: 83)
+  expect shown.game.vole == den.doorstep
+  expect expect_scurry(edit shown, west, steps: 4, turns_left: 79)
+    .contains("You're freezing. Climb onto the bear.")
+  _ = expect_scurry(edit shown, west, steps: 1, turns_left: 78)
+}
+
+test "she stops on a cache, even under him" {
+  var shown = first_turn()
+  _ = press(edit shown, "kkkk")
+  expect expect_scurry(edit shown, "L", steps: 3, turns_left: 93)
+    .contains("Coax him off these seeds with a draft or a drip.")
+  expect shown.game.vole == Cache.south_east.cell
+}
+
+test "going south, she crosses the doorstep into the nest" {
+  var shown = first_turn()
+  _ = press(edit shown, "kkk")
+  _ = expect_scurry(edit shown, each("J", "S"), steps: 3, turns_left: 94)
+  expect shown.game.vole == den.nest
+}
+
+test "she can scurry through a plan, and a new week stops her and is crossed off" {
+  var shown = first_turn()
+  _ = press(edit shown, "p2fpKKL .....l")
+  expect expect_scurry(edit shown, "J", steps: 3, turns_left: 71).contains("Space digs up a seed.")
+  _ = press(edit shown, " ".repeat(6))
+  at_crack = expect_scurry(edit shown, "J", steps: 3, turns_left: 62)
+  expect at_crack.contains("Space plugs this crack.")
+  expect plan_line(at_crack) == "Plan: wait for the new week."
+  new_week = press(edit shown, ".".repeat(59) + "H")
+  expect shown.game.turn == 100 and new_week.contains("Week 2 of 10")
+  expect message(new_week) == "The weather turns to south wind." and plan_line(new_week) is none
+}
+
+test "starving, she stops after every step" {
+  var shown = first_turn()
+  _ = press(edit shown, "kkkkk" + ".".repeat(58))
+  expect expect_scurry(edit shown, "H", steps: 4, turns_left: 33)
+    .contains("You're starving. Find a seed.")
+  _ = expect_scurry(edit shown, "H", steps: 1, turns_left: 32)
+}
+
+test "shut in, she's told why she can't scurry out" {
+  var shown = first_turn()
+  _ = press(
+    edit shown,
+    "{"k".repeat(16)}lll {"j".repeat(8)}h kk{"l".repeat(8)}  {"h".repeat(10)}{"j".repeat(10)}.",
+  )
+  expect shown.game.is_shut_in()
+  expect message(expect_scurry(edit shown, "K", steps: 0, turns_left: 37))
+    == "He's lying across the door of your nest."
+}
+
+test "old news and an old refusal don't stop her" {
+  expect screen_after("jK") == screen_after("k".repeat(12))
+  expect screen_after("KK") == screen_after("k".repeat(16))
+}
