@@ -67,7 +67,7 @@ pub fn App.act(edit self, action: Action) {
 // Takes step after step, each an ordinary turn, until something stops her.
 pub fn App.scurry(edit self, way: Direction) {
   loop {
-    before = @game
+    before = copy @game
     @act(:walk(way))
 
     // A message is news, or else why the first step was refused.

@@ -5,6 +5,11 @@ import ./planning { first_turn, message, plan_line, press, screen_after }
 import ./robot
 import ./seeds { Cache }
 
+const shift_up = "\x1b[1;2A"
+const shift_down = "\x1b[1;2B"
+const shift_right = "\x1b[1;2C"
+const shift_left = "\x1b[1;2D"
+
 // Presses a key in week 1, and checks how far she goes and what the top line then counts down to.
 // Returns the text on the screen.
 fn expect_scurry(edit shown: App, key: Str, steps: Int, turns_left: Int) -> Text {
@@ -16,7 +21,7 @@ fn expect_scurry(edit shown: App, key: Str, steps: Int, turns_left: Int) -> Text
 }
 
 test "she stops for news, at a wall and at moss, and only a first step is refused aloud" {
-  (north, east) = each(("K", "L"), ("W", "D"))
+  (north, east) = each(("K", "L"), ("W", "D"), (shift_up, shift_right))
   var shown = first_turn()
   expect message(expect_scurry(edit shown, north, steps: 12, turns_left: 88))
     == "He has moved off some of your seeds!"
@@ -29,7 +34,7 @@ test "she stops for news, at a wall and at moss, and only a first step is refuse
 }
 
 test "she passes a crack that she can't work, and stops on the doorstep and when she's freezing" {
-  west = each("H", "A")
+  west = each("H", "A", shift_left)
   var shown = first_turn()
   _ = press(edit shown, "k")
   _ = expect_scurry(edit shown, "L", steps: 8, turns_left: 91)
@@ -51,7 +56,7 @@ test "she stops on a cache, even under him" {
 test "going south, she crosses the doorstep into the nest" {
   var shown = first_turn()
   _ = press(edit shown, "kkk")
-  _ = expect_scurry(edit shown, each("J", "S"), steps: 3, turns_left: 94)
+  _ = expect_scurry(edit shown, each("J", "S", shift_down), steps: 3, turns_left: 94)
   expect shown.game.vole == den.nest
 }
 
@@ -90,4 +95,49 @@ test "shut in, she's told why she can't scurry out" {
 test "old news and an old refusal don't stop her" {
   expect screen_after("jK") == screen_after("k".repeat(12))
   expect screen_after("KK") == screen_after("k".repeat(16))
+}
+
+test "she doesn't scurry in the plan, and asleep she only wakes" {
+  var shown = first_turn()
+  expect press(edit shown, "pK{shift_up}p").contains("in 100 turns")
+  expect shown.game.vole == den.nest
+  expect message(press(edit shown, "zK")) == "You wake up." and shown.game.vole == den.nest
+}
+
+test "wherever a walking key doesn't walk, a scurrying key does just what it does" {
+  var start = App.new(1)
+  _ = press(
+    edit start,
+    each("", " k?", " kq", " kp23", " kp2?", " kp2q", " z", " k{".".repeat(100)}"),
+  )
+  expect_as_walking_keys(start)
+}
+
+test "startled, she only gets up" {
+  var start = first_turn()
+  while start.mode is not :startled { start.act(:sleep) }
+  expect_as_walking_keys(start)
+}
+
+fn expect_as_walking_keys(start: App) {
+  for (walking, scurrying) in [
+    ("k", ["K", "W", shift_up]),
+    ("l", ["L", "D", shift_right]),
+    ("j", ["J", "S", shift_down]),
+    ("h", ["H", "A", shift_left]),
+  ] {
+    var walked = copy start
+    screen = press(edit walked, walking)
+    for key in scurrying {
+      var shown = copy start
+      expect press(edit shown, key) == screen and shown == walked and shown.game == start.game
+    }
+  }
+}
+
+test "other modified keys are still ignored" {
+  // These are Ctrl, Alt, and Ctrl with Shift, with the up arrow, and then Shift with Home.
+  key = each("\x1b[1;5A", "\x1b[1;3A", "\x1b[1;6A", "\x1b[1;2H")
+  before = each("", "?")
+  expect screen_after(before + key) == screen_after(before)
 }

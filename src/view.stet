@@ -56,10 +56,20 @@ fn pause(edit app: App) {
 
 fn on_key(handle: fn(Key)) {
   ui.on_event(event => {
-    :key(key, :plain) = event else return false
-    handle(key)
+    :key(key, mods) = event else return false
+    handle(as_plain(key, mods) else return false)
     true
   })
+}
+
+// Shift with an arrow is read as the capital of its letter. Other modified keys are ignored.
+table as_plain(key: Key, mods: tui.Mods) -> Key? {
+  _      | :plain => key
+  :up    | :shift => :char('K')
+  :right | :shift => :char('L')
+  :down  | :shift => :char('J')
+  :left  | :shift => :char('H')
+  _      | _      => none
 }
 
 fn show_game(app: App) {

@@ -264,6 +264,8 @@ test quits {
   " k", "q q"                => false
   " kq", "q"                 => true
   " kq", " q"                => false
+  " kq", "Kq"                => false
+  " kq", "\x1b[1;2Aq"        => false
   " k?", "q"                 => false
   " z", "q"                  => false
   " k{".".repeat(100)}", "q" => true
@@ -319,6 +321,14 @@ test "a screen that's too small stops the game" {
   session.send_keys(" k")
   _ = render(edit session, edit app)
   expect app.game.turn == if columns >= 80 and rows >= 24 { 1 } else { 0 }
+}
+
+test "she can't scurry while the screen is too small" {
+  var app = App.new(1), session = ui.Session.new((79, 24))
+  app.mode = :awake
+  session.send_keys(each("K", "\x1b[1;2A"))
+  _ = render(edit session, edit app)
+  expect app.game == Game.new(1)
 }
 
 // These keys move the moss in winter 1 so that he comes down across the door just behind her.

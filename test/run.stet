@@ -37,6 +37,10 @@ fn main() {
   // A real Esc is only told from the start of an arrow by the pause after it.
   terminal.add("\x1b".bytes)
   wait_for(terminal, edit screen, "Plan: open the north-east crack.")
+
+  // Shift with the up arrow.
+  terminal.add("\x1b[1;2A".bytes)
+  wait_for(terminal, edit screen, "in 88")
   terminal.add("qq".bytes)
 
   // Read to the end, since it can't end while the terminal's buffer is full.
