@@ -1,7 +1,7 @@
 # Notes
 
 ## Open questions
-None.
+- Should a scurry also stop for marks that I've already seen? The ticket has no stop for a stir, but he can start one and finish it within a single scurry, as with `kkkkH` in winter 1, and that would break rule 3. So she stops before a step that would leave her no time to get off marks that appeared during that scurry. Marks that were on the screen when I pressed the key don't stop her, so I can still scurry under him and be squashed, as I can by walking.
 
 ## Rules that must always hold
 1. Sore or not, the bear always chooses the most comfortable neighboring posture that fits the den, and stays put if none is better than the one he's in.
@@ -48,5 +48,6 @@ None.
 - Making the first move of moss that's listed crosses it off, even if `f` stands before it. Any other move of moss drops all the steps, with the news "You drop your plan." A new week crosses off `f` wherever it stands, even if the weather stays the same.
 - While steps remain and the winter isn't over, a line under the map gives the first. A step of moss adds "Let him settle first." when rule 11 calls for it. If the steps would leave him lying otherwise than the plan showed when she last closed it, the line says instead that the plan no longer holds. It's left out when the news, a warning and a hint fill the room.
 - Shift with an arrow, or a capital `HJKL` or `WASD`, scurries. She stops after a step if the next would be refused, if it brought news, if she's on a cache that has seeds, if space has just become able to move moss, if she has come onto the doorstep from the east or the west, or if she's freezing or starving. Only a refusal of the first step is shown.
+- If he starts to stir during a scurry, she also stops before a step that would leave her too few turns to get off his marks, onto the floor, onto him or into the nest. That brings no message, and may leave her with no turn to spare.
 - Wherever a walking key doesn't walk, a scurrying key does just what it does.
 - A refused action takes no turn. Quitting a winter that's under way takes a second `q`. The game pauses while the terminal is too small, and only quitting works then.

@@ -66,12 +66,13 @@ pub fn App.act(edit self, action: Action) {
 
 // Takes step after step, each an ordinary turn, until something stops her.
 pub fn App.scurry(edit self, way: Direction) {
+  first_turn = @game.turn
   loop {
     before = copy @game
     @act(:walk(way))
 
     // A message is news, or else why the first step was refused.
-    if @message != "" or scurry.stops(before, @game, way) { return }
+    if @message != "" or scurry.stops(before, @game, way, first_turn) { return }
   }
 }
 

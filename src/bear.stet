@@ -40,11 +40,9 @@ pub fn Bear.is_leaving(self, cell: Cell) -> Bool {
 
 // Whether a vole on the floor can walk clear of the cells that he threatens in this many steps.
 pub fn Bear.is_safety_within(self, steps: Int, from: Cell) -> Bool {
-  den.cells.any(cell => {
-    den.is_floor(cell)
-      and not @threatens(cell)
-      and (cell.column - from.column).abs() + (cell.row - from.row).abs() <= steps
-  })
+  den.cells.any(
+    cell => den.is_floor(cell) and not @threatens(cell) and cell.steps_to(from) <= steps
+  )
 }
 
 // She nips whichever part of him is on the doorstep.

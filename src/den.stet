@@ -26,6 +26,11 @@ pub fn Cell.distance(self, other: Cell) -> Int {
   max((@column - other.column).abs(), (@row - other.row).abs())
 }
 
+// How far she has to walk, since she can't go diagonally.
+pub fn Cell.steps_to(self, other: Cell) -> Int {
+  (@column - other.column).abs() + (@row - other.row).abs()
+}
+
 // How thick the side walls are in a row. They're thicker at each end, which rounds the corners.
 table wall_thickness(row: Int) -> Int {
   1       => 4

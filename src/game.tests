@@ -6,6 +6,9 @@ import ./words
 // Returns a new game in which she's in the nest and he's like this.
 pub fn at_home_with(sleeper: Bear) -> Game { Game { ..Game.new(1), bear: sleeper } }
 
+// Returns the same game, with her warm, fed and unhurt.
+pub fn refreshed(state: Game) -> Game { Game { ..state, body: Body {} } }
+
 // Returns a new game in which she has dug one seed.
 pub fn having_dug(cache: Cache) -> Game {
   var state = Game.new(1)

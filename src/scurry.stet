@@ -1,17 +1,19 @@
 // What stops the vole while she scurries. News does too, which is for the app to notice.
+import ./bear
 import ./cracks
-import ./den { Direction }
+import ./den { Cell, Direction }
 import ./game { Game }
 import ./seeds
 
-// Whether she stops after this step.
-pub fn stops(before: Game, after: Game, way: Direction) -> Bool {
+// Whether she stops after a step, having set out on turn `first_turn`.
+pub fn stops(before: Game, after: Game, way: Direction, first_turn: Size) -> Bool {
   is_next_refused(after, way)
     or (seeds.cache_at(after.vole) is some(cache) and after.seeds.left_in(cache) > 0)
     or (can_move_moss(after) and not can_move_moss(before))
     or (after.vole == den.doorstep and way is :east | :west)
     or after.body.is_cold()
     or after.body.is_starving()
+    or (is_stir_unseen(after, first_turn) and is_too_late(after, after.vole.toward(way)))
 }
 
 fn is_next_refused(game: Game, way: Direction) -> Bool {
@@ -22,4 +24,19 @@ fn is_next_refused(game: Game, way: Direction) -> Bool {
 
 fn can_move_moss(game: Game) -> Bool {
   cracks.within_reach(game.vole, game.bear.posture) is some(crack) and game.moss.can_move(crack)
+}
+
+// Whether he began to stir after she set out, so that the player hasn't been shown the marks.
+fn is_stir_unseen(game: Game, first_turn: Size) -> Bool {
+  game.bear.stir is some(stir) and bear.stir_turns - stir.turns_left < game.turn - first_turn
+}
+
+// Whether a step onto this cell would leave her no time to get off the marks, even into the nest.
+fn is_too_late(game: Game, cell: Cell) -> Bool {
+  stir = game.bear.stir else return false
+  steps_left = stir.turns_left - 1
+  can_get_home = not game.is_door_blocked() and cell.steps_to(den.nest) <= steps_left
+  game.bear.threatens(cell)
+    and not can_get_home
+    and not game.bear.is_safety_within(steps_left, cell)
 }

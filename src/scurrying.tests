@@ -1,6 +1,7 @@
 // Scurrying, as a player sees it at the keyboard.
 import ./app { App }
-import ./den
+import ./den { Direction }
+import ./game { Game }
 import ./planning { first_turn, message, plan_line, press, screen_after }
 import ./robot
 import ./seeds { Cache }
@@ -140,4 +141,39 @@ test "other modified keys are still ignored" {
   key = each("\x1b[1;5A", "\x1b[1;3A", "\x1b[1;6A", "\x1b[1;2H")
   before = each("", "?")
   expect screen_after(before + key) == screen_after(before)
+}
+
+// Whether some way of walking gets her through his stir unhurt. However cold or hungry
+// she is, only the time that it takes counts.
+fn can_get_clear(state: Game) -> Bool {
+  if not state.bear.threatens(state.vole) { return true }
+  Direction.all.any(way => {
+    var next = game.refreshed(state)
+    next.play(:walk(way)) catch _ { return false }
+    next.body.bruises == 0 and can_get_clear(next)
+  })
+}
+
+test "she stops in time for a stir that began on her way, where walking on would squash her" {
+  expect screen_after("kkkk" + "h".repeat(12)).contains("He comes down on you!")
+  var shown = first_turn()
+  _ = press(edit shown, "kkkk")
+  screen = expect_scurry(edit shown, "H", steps: 11, turns_left: 85)
+  expect screen.contains("Moves in 1") and screen.contains("!!") and message(screen) == ""
+  expect shown.game.body.bruises == 0 and can_get_clear(shown.game)
+}
+
+test "she isn't left on the marks with no time to get off them" {
+  var shown = first_turn()
+  expect press(edit shown, "LKjjjLHKLHKJ").contains("He'll be on top of you in 2 turns.")
+  expect shown.game.body.bruises == 0 and can_get_clear(shown.game)
+  _ = press(edit shown, "j")
+  expect not can_get_clear(shown.game)
+}
+
+test "marks that were on the screen as she set out don't stop her" {
+  var shown = first_turn()
+  expect press(edit shown, "kkkk" + "h".repeat(7)).contains("Moves in 5")
+  expect message(expect_scurry(edit shown, "H", steps: 5, turns_left: 84))
+    .starts_with("He comes down on you!")
 }
