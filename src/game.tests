@@ -6,6 +6,8 @@ import ./words
 // Returns a new game in which she's in the nest and he's like this.
 pub fn at_home_with(sleeper: Bear) -> Game { Game { ..Game.new(1), bear: sleeper } }
 
+pub fn standing_with(sleeper: Bear, vole: Cell) -> Game { Game { ..at_home_with(sleeper), vole } }
+
 // Returns the same game, with her warm, fed and unhurt.
 pub fn refreshed(state: Game) -> Game { Game { ..state, body: Body {} } }
 

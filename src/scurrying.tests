@@ -1,10 +1,12 @@
 // Scurrying, as a player sees it at the keyboard.
+import random
 import ./app { App }
 import ./den { Direction }
 import ./game { Game }
 import ./planning { first_turn, message, plan_line, press, screen_after }
-import ./robot
+import ./robot { Robot }
 import ./seeds { Cache }
+import ./words
 
 const shift_up = "\x1b[1;2A"
 const shift_down = "\x1b[1;2B"
@@ -145,7 +147,7 @@ test "other modified keys are still ignored" {
 
 // Whether some way of walking gets her through his stir unhurt. However cold or hungry
 // she is, only the time that it takes counts.
-fn can_get_clear(state: Game) -> Bool {
+pub fn can_get_clear(state: Game) -> Bool {
   if not state.bear.threatens(state.vole) { return true }
   Direction.all.any(way => {
     var next = game.refreshed(state)
@@ -176,4 +178,93 @@ test "marks that were on the screen as she set out don't stop her" {
   expect press(edit shown, "kkkk" + "h".repeat(7)).contains("Moves in 5")
   expect message(expect_scurry(edit shown, "H", steps: 5, turns_left: 84))
     .starts_with("He comes down on you!")
+}
+
+type Stop = refusal | news | cache | moss | doorstep | cold | hunger | unseen_marks
+
+fn after(state: Game, action: game.Action) -> Game? {
+  var next = state
+  next.play(action) catch _ { return none }
+  next
+}
+
+fn would_move_moss(state: Game) -> Bool {
+  after(state, :work) is some(worked) and worked.moss != state.moss
+}
+
+// The ticket's rules, and rule 3. Takes single steps, and returns all her reasons for stopping.
+fn walk_until_stopped(edit shown: App, way: Direction) -> List<Stop> {
+  if after(shown.game, :walk(way)) is none {
+    shown.act(:walk(way))
+    return [:refusal]
+  }
+
+  var has_begun_to_stir = false
+  loop {
+    before = copy shown.game
+    shown.act(:walk(way))
+    now = copy shown.game
+    if before.bear.stir is none and now.bear.stir is not none { has_begun_to_stir = true }
+    next = after(now, :walk(way))
+    reasons = Stop.all.filter(reason => match reason {
+      :refusal => next is none
+      :news => words.news(before, now, false) != ""
+      :cache => Cache.all.any(cache => cache.cell == now.vole and now.seeds.left_in(cache) > 0)
+      :moss => would_move_moss(now) and not would_move_moss(before)
+      :doorstep => now.vole == den.doorstep and before.vole.row == now.vole.row
+      :cold => now.body.warmth < 34
+      :hunger => now.body.belly < 100
+      :unseen_marks => has_begun_to_stir
+        and next is some(then)
+        and (then.body.bruises > now.body.bruises or not can_get_clear(then))
+    })
+
+    if not reasons.is_empty() { return reasons }
+  }
+}
+
+// Plays a winter carelessly, with some planning, and passes on each moment of it.
+fn each_moment(number: u32, see: fn(App)) {
+  var shown = App.new(number), player = Robot { heeds_marks: false }, rng = random.new(number)
+  shown.mode = :awake
+  while shown.game.outcome() is none {
+    see(shown)
+    if rng.below(20) == 0 { _ = press(edit shown, "p{rng.below(8) + 1}fp") }
+    shown.act(player.choose(shown.game))
+    shown.mode = :awake
+  }
+}
+
+test "a scurry leaves everything as single steps would, and stops just where the rules say" {
+  set_time_limit(120s)
+  var sole_reasons = Set<Stop>()
+  for number in 0..8 {
+    each_moment(
+      u32(number),
+      start => for way in Direction.all {
+        var scurried = copy start, walked = copy start
+        scurried.scurry(way)
+        if walk_until_stopped(edit walked, way) is [reason] { sole_reasons.add(reason) }
+        expect scurried == walked
+      },
+    )
+  }
+
+  // If the balance changes and this fails, play other winters.
+  expect sole_reasons.size == Stop.all.size
+}
+
+test "she's squashed only by marks that were on the screen, and has time to get off any others" {
+  set_time_limit(120s)
+  each_moment(
+    u32(each(0..8)),
+    start => for way in Direction.all {
+      var shown = copy start
+      shown.scurry(way)
+      if not start.game.bear.threatens(shown.game.vole) {
+        expect shown.game.body.bruises == start.game.body.bruises
+        expect shown.game.outcome() is not none or can_get_clear(shown.game)
+      }
+    },
+  )
 }
