@@ -18,7 +18,7 @@ pub fn show() {
       "Drafts, drips and tickling make him shift. Move moss from crack to crack to coax him off a cache, dig it up, and carry the seeds home. Sleep in the nest to make them last. He's the only heater, so climb on him to warm up. Don't let him settle across your door, or come down on you."
     )
     ui.row(gap: 2, () => {
-      ui.column(width: :fixed(46), () => legend())
+      ui.column(width: :fixed(42), () => legend())
       ui.column(() => keys())
     })
 
@@ -73,6 +73,8 @@ table meaning(symbol: Symbol) -> Str {
 
 fn keys() {
   ui.label("arrows  walk (or hjkl, wasd)")
+  ui.label("Shift   with any of those, scurry")
+  ui.label("        until something comes up")
   ui.label("space   dig, or move moss")
   ui.label("t       tickle, or if you're")
   ui.label("        shut in the nest, nip")
@@ -81,7 +83,5 @@ fn keys() {
   ui.label(".       wait a turn")
   ui.label("p       plan moves of moss,")
   ui.label("        and see where he'd lie")
-  ui.label("        before you make them")
-  ui.label("?       this page")
-  ui.label("q       quit")
+  ui.label("?, q    this page, quit")
 }

@@ -122,7 +122,7 @@ test "with no colors, a draft on his leg doesn't look like the same draft on the
   expect screen.look_at(leg).sent(:no_color) != screen.look_at(floor).sent(:no_color)
 }
 
-test "the help explains drafts, splashes and itches as the map draws them, nipping and planning" {
+test "the help explains drafts, splashes and itches as the map draws them, and the less plain keys" {
   var shown = App.new(0)
   page = Screen.of(edit shown)
   lines = List.filled_by(24, row => page.text(row))
@@ -130,6 +130,8 @@ test "the help explains drafts, splashes and itches as the map draws them, nippi
     "≈≈ ~~ ~  a draft, or ≈░ ~░ -░ on his fur",
     "', a splash from a drip, or ,░ on his fur",
     "** '' an itch, or *░ '░ on his fur",
+    "Shift   with any of those, scurry",
+    "until something comes up",
     "shut in the nest, nip",
     "p       plan moves of moss,",
     "and see where he'd lie",
