@@ -66,14 +66,43 @@ pub fn App.act(edit self, action: Action) {
 
 // Takes step after step, each an ordinary turn, until something stops her.
 pub fn App.scurry(edit self, way: Direction) {
+  // It leaves everything just as single steps would, even if the first is refused.
+  claim identical(self, walked(old self, way, max(@game.turn - old @game.turn, 1)))
+
+  // She's hurt only on a cell that was already marked as she set out.
+  claim if @game.body.bruises != old @game.body.bruises { (old @game).bear.threatens(@game.vole) }
+
   first_turn = @game.turn
   loop {
+    spec steps = @game.turn - first_turn
+
+    invariant steps >= 0 and identical(self, walked(old self, way, steps))
+    invariant steps == 0 or @game.allows(:walk(way))
+    invariant @game.body.bruises == old @game.body.bruises
+    invariant if @game.bear.stir is some(stir) and 5 - stir.turns_left >= steps {
+      @game.bear.posture == old @game.bear.posture and (old @game).bear.stir?.to == stir.to
+    }
+
+    invariant if steps >= 5 and @game.bear.stir?.turns_left == 1 {
+      not @game.bear.threatens(@game.vole.toward(way))
+    }
+
     before = copy @game
     @act(:walk(way))
 
     // A message is news, or else why the first step was refused.
     if @message != "" or scurry.stops(before, @game, way, first_turn) { return }
   }
+}
+
+spec fn walked(start: App, way: Direction, steps: Int) -> App {
+  if steps <= 0 { start } else { after_step(walked(start, way, steps - 1), way) }
+}
+
+fn after_step(before: App, way: Direction) -> App {
+  var after = before
+  after.act(:walk(way))
+  after
 }
 
 pub fn App.wake(edit self) { (@mode, @message) = (:awake, "You wake up.") }

@@ -48,7 +48,7 @@ pub fn Plan.new() -> Plan { Plan {} }
 
 // Returns how he'd come to rest after the last step, if she let him settle before each one.
 pub fn Plan.foresee(self, game: Game) -> Outlook {
-  claim result.is_at_rest()
+  claim result.is_at_rest() and result.itches.is_empty()
 
   var ahead = Outlook.of(game)
   ahead.settle()

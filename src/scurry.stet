@@ -7,6 +7,18 @@ import ./seeds
 
 // Whether she stops after a step, having set out on turn `first_turn`.
 pub fn stops(before: Game, after: Game, way: Direction, first_turn: Size) -> Bool {
+  // She stops for each of these reasons, and otherwise only if his marks lie just ahead.
+  spec has_reason = not after.allows(:walk(way))
+    or (any cache: seeds.Cache { cache.cell == after.vole and after.seeds.left_in(cache) > 0 })
+    or (would_move_moss(after) and not would_move_moss(before))
+    or (after.vole == den.doorstep and way.down == 0)
+    or after.body.warmth <= 33
+    or after.body.belly <= 99
+  claim if before.outcome() is none and has_reason { result }
+  claim if before.outcome() is none and result and not has_reason {
+    after.bear.threatens(after.vole.toward(way))
+  }
+
   is_next_refused(after, way)
     or (seeds.cache_at(after.vole) is some(cache) and after.seeds.left_in(cache) > 0)
     or (can_move_moss(after) and not can_move_moss(before))
@@ -14,6 +26,10 @@ pub fn stops(before: Game, after: Game, way: Direction, first_turn: Size) -> Boo
     or after.body.is_cold()
     or after.body.is_starving()
     or (is_stir_unseen(after, first_turn) and is_too_late(after, after.vole.toward(way)))
+}
+
+spec fn would_move_moss(game: Game) -> Bool {
+  game.allows(:work) and seeds.cache_at(game.vole) is none
 }
 
 fn is_next_refused(game: Game, way: Direction) -> Bool {
