@@ -79,10 +79,13 @@ pub fn App.scurry(edit self, way: Direction) {
     invariant steps >= 0 and identical(self, walked(old self, way, steps))
     invariant steps == 0 or @game.allows(:walk(way))
     invariant @game.body.bruises == old @game.body.bruises
+
+    // A stir that's older than the scurry is the one that she saw.
     invariant if @game.bear.stir is some(stir) and 5 - stir.turns_left >= steps {
       @game.bear.posture == old @game.bear.posture and (old @game).bear.stir?.to == stir.to
     }
 
+    // A newer one can't land on her next step.
     invariant if steps >= 5 and @game.bear.stir?.turns_left == 1 {
       not @game.bear.threatens(@game.vole.toward(way))
     }
