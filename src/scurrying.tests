@@ -180,6 +180,30 @@ test "marks that were on the screen as she set out don't stop her" {
     .starts_with("He comes down on you!")
 }
 
+const not_that_way = "Not that way. He's about to come down there."
+
+test "however often she tries to scurry under him she's told no, but she can still walk there" {
+  var shown = first_turn()
+  _ = press(edit shown, "kkkk")
+  for (key, steps) in [("H", 11), ("H", 0), ("K", 0)] {
+    screen = expect_scurry(edit shown, key, steps, turns_left: 85)
+    expect shown.game.body.bruises == 0
+    expect message(screen) == not_that_way and screen.contains("Moves in 1")
+  }
+
+  expect message(expect_scurry(edit shown, "h", steps: 1, turns_left: 84))
+    .starts_with("He comes down on you!")
+}
+
+test "she scurries over marks while there's time" {
+  var shown = first_turn()
+  expect press(edit shown, "KH").contains("Moves in 2")
+  expect shown.game.bear.threatens(shown.game.vole.toward(:south))
+  expect message(expect_scurry(edit shown, "J", steps: 2, turns_left: 76))
+    == "He has moved off some of your seeds!"
+  expect shown.game.body.bruises == 0
+}
+
 type Stop = refusal | news | cache | moss | doorstep | cold | hunger | unseen_marks
 
 fn after(state: Game, action: game.Action) -> Game? {
