@@ -69,8 +69,8 @@ pub fn App.scurry(edit self, way: Direction) {
   // It leaves everything just as single steps would, even if the first is refused.
   claim identical(self, walked(old self, way, max(@game.turn - old @game.turn, 1)))
 
-  // She's hurt only on a cell that was already marked as she set out.
-  claim if @game.body.bruises != old @game.body.bruises { (old @game).bear.threatens(@game.vole) }
+  // It never hurts her.
+  claim @game.body.bruises == old @game.body.bruises
 
   first_turn = @game.turn
   loop {

@@ -1,6 +1,7 @@
 // Scurrying, as a player sees it at the keyboard.
 import random
 import ./app { App }
+import ./bear
 import ./den { Direction }
 import ./game { Game }
 import ./planning { first_turn, message, plan_line, press, screen_after }
@@ -278,17 +279,30 @@ test "a scurry leaves everything as single steps would, and stops just where the
   expect sole_reasons.size == Stop.all.size
 }
 
-test "she's squashed only by marks that were on the screen, and has time to get off any others" {
+// Scurries each way from here.
+fn expect_no_harm(start: App) {
+  for way in Direction.all {
+    var shown = copy start
+    shown.scurry(way)
+    expect shown.game.body.bruises == start.game.body.bruises
+    if shown.game.turn > start.game.turn {
+      expect shown.game.outcome() is not none or can_get_clear(shown.game)
+    }
+  }
+}
+
+test "through careless winters, no scurry bruises her or leaves her without time to get clear" {
   set_time_limit(120s)
-  each_moment(
-    u32(each(0..8)),
-    start => for way in Direction.all {
-      var shown = copy start
-      shown.scurry(way)
-      if not start.game.bear.threatens(shown.game.vole) {
-        expect shown.game.body.bruises == start.game.body.bruises
-        expect shown.game.outcome() is not none or can_get_clear(shown.game)
-      }
-    },
-  )
+  each_moment(u32(each(0..8)), start => expect_no_harm(start))
+}
+
+test "nor does one from any mark or any cell beside one, at any turn of a stir" (pick: u16) {
+  set_time_limit(120s)
+  stirs = bear.every_stir()
+  sleeper = stirs[Int(pick) % stirs.size]
+  for cell in den.cells.filter(cell => den.is_open(cell)) {
+    if Direction.all.any(way => sleeper.threatens(cell.toward(way))) {
+      expect_no_harm(app.showing(game.standing_with(sleeper, cell), ""))
+    }
+  }
 }
