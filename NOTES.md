@@ -1,7 +1,7 @@
 # Notes
 
 ## Open questions
-- Should a scurry also stop for marks that I've already seen? The ticket has no stop for a stir, but he can start one and finish it within a single scurry, as with `kkkkH` in winter 1, and that would break rule 3. So she stops before a step that would leave her no time to get off marks that appeared during that scurry. Marks that were on the screen when I pressed the key don't stop her, so I can still scurry under him and be squashed, as I can by walking.
+None.
 
 ## Rules that must always hold
 1. Sore or not, the bear always chooses the most comfortable neighboring posture that fits the den, and stays put if none is better than the one he's in.
@@ -15,7 +15,8 @@
 9. Planning never takes a turn, or changes anything in the den.
 10. The plan never lies. If I only wait, he comes to rest where it starts from. If I take a step while he's at rest where it had him, and then only wait, he comes to rest where it showed. Both assume that the weather holds meanwhile.
 11. He isn't at rest until his itches have faded. So I'm told "Let him settle first." if he'd still move were I only to wait, or if I'm at the step's crack and an itch would change where the step leaves him.
-12. A scurry leaves everything, my plan included, just as taking the same steps one at a time would.
+12. Apart from the message "Not that way. He's about to come down there.", a scurry leaves everything, my plan included, just as taking the same steps one at a time would.
+13. No step of a scurry bruises me, or leaves me without time to get clear.
 
 ## Other rules
 - She wins by living until spring, and loses by freezing, starving or being squashed three times.
@@ -48,6 +49,6 @@
 - Making the first move of moss that's listed crosses it off, even if `f` stands before it. Any other move of moss drops all the steps, with the news "You drop your plan." A new week crosses off `f` wherever it stands, even if the weather stays the same.
 - While steps remain and the winter isn't over, a line under the map gives the first. A step of moss adds "Let him settle first." when rule 11 calls for it. If the steps would leave him lying otherwise than the plan showed when she last closed it, the line says instead that the plan no longer holds. It's left out when the news, a warning and a hint fill the room.
 - Shift with an arrow, or a capital `HJKL` or `WASD`, scurries. She stops after a step if the next would be refused, if it brought news, if she's on a cache that has seeds, if space has just become able to move moss, if she has come onto the doorstep from the east or the west, or if she's freezing or starving. Only a refusal of the first step is shown.
-- If he starts to stir during a scurry, she also stops before a step that would leave her too few turns to get off his marks, onto the floor, onto him or into the nest. That brings no message, and may leave her with no turn to spare.
+- Getting clear of his marks means getting onto unmarked floor, onto him or into the nest. A scurry may leave her with no turn to spare for that. If she's on the marks and it's already too late, she can't scurry at all, though she can walk.
 - Wherever a walking key doesn't walk, a scurrying key does just what it does.
 - A refused action takes no turn. Quitting a winter that's under way takes a second `q`. The game pauses while the terminal is too small, and only quitting works then.

@@ -66,35 +66,35 @@ pub fn App.act(edit self, action: Action) {
 
 // Takes step after step, each an ordinary turn, until something stops her.
 pub fn App.scurry(edit self, way: Direction) {
-  // It leaves everything just as single steps would, even if the first is refused.
-  claim identical(self, walked(old self, way, max(@game.turn - old @game.turn, 1)))
+  // It leaves everything just as single steps would, even if the first is refused, except that she
+  // may be told not to step onto a mark.
+  claim {
+    taken = @game.turn - old @game.turn
+    identical(self, walked(old self, way, max(taken, 1)))
+      or (@game.bear.threatens(@game.vole.toward(way))
+        and identical(self, App { ..walked(old self, way, taken), message: words.not_that_way }))
+  }
 
   // It never hurts her.
   claim @game.body.bruises == old @game.body.bruises
 
-  first_turn = @game.turn
   loop {
-    spec steps = @game.turn - first_turn
+    spec steps = @game.turn - old @game.turn
 
     invariant steps >= 0 and identical(self, walked(old self, way, steps))
     invariant steps == 0 or @game.allows(:walk(way))
     invariant @game.body.bruises == old @game.body.bruises
 
-    // A stir that's older than the scurry is the one that she saw.
-    invariant if @game.bear.stir is some(stir) and 5 - stir.turns_left >= steps {
-      @game.bear.posture == old @game.bear.posture and (old @game).bear.stir?.to == stir.to
-    }
-
-    // A newer one can't land on her next step.
-    invariant if steps >= 5 and @game.bear.stir?.turns_left == 1 {
-      not @game.bear.threatens(@game.vole.toward(way))
+    if scurry.is_unsafe(@game, way) {
+      @message = words.not_that_way
+      return
     }
 
     before = copy @game
     @act(:walk(way))
 
     // A message is news, or else why the first step was refused.
-    if @message != "" or scurry.stops(before, @game, way, first_turn) { return }
+    if @message != "" or scurry.stops(before, @game, way) { return }
   }
 }
 

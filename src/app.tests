@@ -2,3 +2,5 @@
 pub fn showing(state: Game, message: Str) -> App {
   App { ..App.new(1), game: state, message, mode: :awake }
 }
+
+pub fn told(shown: App, message: Str) -> App { App { ..shown, message } }

@@ -11,6 +11,8 @@ pub fn standing_with(sleeper: Bear, vole: Cell) -> Game { Game { ..at_home_with(
 // Returns the same game, with her warm, fed and unhurt.
 pub fn refreshed(state: Game) -> Game { Game { ..state, body: Body {} } }
 
+pub fn with_body(state: Game, body: Body) -> Game { Game { ..state, body } }
+
 // Returns a new game in which she has dug one seed.
 pub fn having_dug(cache: Cache) -> Game {
   var state = Game.new(1)

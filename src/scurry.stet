@@ -1,23 +1,19 @@
 // What stops the vole while she scurries. News does too, which is for the app to notice.
-import ./bear
 import ./cracks
 import ./den { Cell, Direction }
 import ./game { Game }
 import ./seeds
 
-// Whether she stops after a step, having set out on turn `first_turn`.
-pub fn stops(before: Game, after: Game, way: Direction, first_turn: Size) -> Bool {
-  // She stops for each of these reasons, and otherwise only if his marks lie just ahead.
+// Whether she stops after a step.
+pub fn stops(before: Game, after: Game, way: Direction) -> Bool {
+  // She stops for just these reasons.
   spec has_reason = not after.allows(:walk(way))
     or (any cache: seeds.Cache { cache.cell == after.vole and after.seeds.left_in(cache) > 0 })
     or (would_move_moss(after) and not would_move_moss(before))
     or (after.vole == den.doorstep and way.down == 0)
     or after.body.warmth <= 33
     or after.body.belly <= 99
-  claim if before.outcome() is none and has_reason { result }
-  claim if before.outcome() is none and result and not has_reason {
-    after.bear.threatens(after.vole.toward(way))
-  }
+  claim if before.outcome() is none { result == has_reason }
 
   is_next_refused(after, way)
     or (seeds.cache_at(after.vole) is some(cache) and after.seeds.left_in(cache) > 0)
@@ -25,7 +21,6 @@ pub fn stops(before: Game, after: Game, way: Direction, first_turn: Size) -> Boo
     or (after.vole == den.doorstep and way is :east | :west)
     or after.body.is_cold()
     or after.body.is_starving()
-    or (is_stir_unseen(after, first_turn) and is_too_late(after, after.vole.toward(way)))
 }
 
 spec fn would_move_moss(game: Game) -> Bool {
@@ -42,9 +37,9 @@ fn can_move_moss(game: Game) -> Bool {
   cracks.within_reach(game.vole, game.bear.posture) is some(crack) and game.moss.can_move(crack)
 }
 
-// Whether he began to stir after she set out, so that the player hasn't been shown the marks.
-fn is_stir_unseen(game: Game, first_turn: Size) -> Bool {
-  game.bear.stir is some(stir) and bear.stir_turns - stir.turns_left < game.turn - first_turn
+// Whether the next step would bruise her, or leave her too few turns to get off his marks.
+pub fn is_unsafe(game: Game, way: Direction) -> Bool {
+  game.outcome() is none and is_too_late(game, game.vole.toward(way))
 }
 
 // Whether a step onto this cell would leave her no time to get off the marks, even into the nest.

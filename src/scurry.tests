@@ -1,3 +1,4 @@
+import ./bear
 import ./scurrying
 
 test "at each turn of every stir, a step is too late just if no walk could then get her clear" {

@@ -2,6 +2,7 @@
 import random
 import ./app { App }
 import ./bear
+import ./body { Body }
 import ./den { Direction }
 import ./game { Game }
 import ./planning { first_turn, message, plan_line, press, screen_after }
@@ -13,6 +14,8 @@ const shift_up = "\x1b[1;2A"
 const shift_down = "\x1b[1;2B"
 const shift_right = "\x1b[1;2C"
 const shift_left = "\x1b[1;2D"
+
+const not_that_way = "Not that way. He's about to come down there."
 
 // Presses a key in week 1, and checks how far she goes and what the top line then counts down to.
 // Returns the text on the screen.
@@ -162,7 +165,7 @@ test "she stops in time for a stir that began on her way, where walking on would
   var shown = first_turn()
   _ = press(edit shown, "kkkk")
   screen = expect_scurry(edit shown, "H", steps: 11, turns_left: 85)
-  expect screen.contains("Moves in 1") and screen.contains("!!") and message(screen) == ""
+  expect screen.contains("Moves in 1") and screen.contains("!!") and message(screen) == not_that_way
   expect shown.game.body.bruises == 0 and can_get_clear(shown.game)
 }
 
@@ -174,14 +177,10 @@ test "she isn't left on the marks with no time to get off them" {
   expect not can_get_clear(shown.game)
 }
 
-test "marks that were on the screen as she set out don't stop her" {
-  var shown = first_turn()
-  expect press(edit shown, "kkkk" + "h".repeat(7)).contains("Moves in 5")
-  expect message(expect_scurry(edit shown, "H", steps: 5, turns_left: 84))
-    .starts_with("He comes down on you!")
+test "marks that were on the screen as she set out stop her at the same place" {
+  expect screen_after("kkkk" + "h".repeat(7)).contains("Moves in 5")
+  expect screen_after("kkkk" + "h".repeat(7) + "H") == screen_after("kkkkH")
 }
-
-const not_that_way = "Not that way. He's about to come down there."
 
 test "however often she tries to scurry under him she's told no, but she can still walk there" {
   var shown = first_turn()
@@ -196,6 +195,12 @@ test "however often she tries to scurry under him she's told no, but she can sti
     .starts_with("He comes down on you!")
 }
 
+test "once the winter is over, scurrying toward his marks does just what walking does" {
+  var shown = first_turn()
+  _ = press(edit shown, "kkkkH")
+  expect_as_walking_keys(app.showing(game.with_body(shown.game, Body { warmth: 0 }), ""))
+}
+
 test "she scurries over marks while there's time" {
   var shown = first_turn()
   expect press(edit shown, "KH").contains("Moves in 2")
@@ -205,7 +210,7 @@ test "she scurries over marks while there's time" {
   expect shown.game.body.bruises == 0
 }
 
-type Stop = refusal | news | cache | moss | doorstep | cold | hunger | unseen_marks
+type Stop = refusal | news | cache | moss | doorstep | cold | hunger | marks
 
 fn after(state: Game, action: game.Action) -> Game? {
   var next = state
@@ -217,31 +222,32 @@ fn would_move_moss(state: Game) -> Bool {
   after(state, :work) is some(worked) and worked.moss != state.moss
 }
 
-// The ticket's rules, and rule 3. Takes single steps, and returns all her reasons for stopping.
+fn would_come_to_harm(state: Game, way: Direction) -> Bool {
+  after(state, :walk(way)) is some(next)
+    and (next.body.bruises > state.body.bruises or not can_get_clear(next))
+}
+
+// The rules in README.md. Takes single steps, and returns all her reasons for stopping.
 fn walk_until_stopped(edit shown: App, way: Direction) -> List<Stop> {
   if after(shown.game, :walk(way)) is none {
     shown.act(:walk(way))
     return [:refusal]
   }
 
-  var has_begun_to_stir = false
+  if would_come_to_harm(shown.game, way) { return [:marks] }
   loop {
     before = copy shown.game
     shown.act(:walk(way))
     now = copy shown.game
-    if before.bear.stir is none and now.bear.stir is not none { has_begun_to_stir = true }
-    next = after(now, :walk(way))
     reasons = Stop.all.filter(reason => match reason {
-      :refusal => next is none
+      :refusal => after(now, :walk(way)) is none
       :news => words.news(before, now, false) != ""
       :cache => Cache.all.any(cache => cache.cell == now.vole and now.seeds.left_in(cache) > 0)
       :moss => would_move_moss(now) and not would_move_moss(before)
       :doorstep => now.vole == den.doorstep and before.vole.row == now.vole.row
       :cold => now.body.warmth < 34
       :hunger => now.body.belly < 100
-      :unseen_marks => has_begun_to_stir
-        and next is some(then)
-        and (then.body.bruises > now.body.bruises or not can_get_clear(then))
+      :marks => would_come_to_harm(now, way)
     })
 
     if not reasons.is_empty() { return reasons }
@@ -269,8 +275,9 @@ test "a scurry leaves everything as single steps would, and stops just where the
       start => for way in Direction.all {
         var scurried = copy start, walked = copy start
         scurried.scurry(way)
-        if walk_until_stopped(edit walked, way) is [reason] { sole_reasons.add(reason) }
-        expect scurried == walked
+        reasons = walk_until_stopped(edit walked, way)
+        if reasons is [reason] { sole_reasons.add(reason) }
+        expect scurried == if reasons == [:marks] { app.told(walked, not_that_way) } else { walked }
       },
     )
   }

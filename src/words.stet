@@ -24,6 +24,8 @@ pub table refusal(reason: Refusal) -> Str {
   :game_over         => "This winter is over."
 }
 
+pub const not_that_way = "Not that way. He's about to come down there."
+
 pub fn plan_refusal(reason: plan.Refusal) -> Text {
   match reason {
     :no_moss => refusal(:no_moss)
