@@ -148,6 +148,30 @@ test "holding z down for five seconds doesn't freeze her" {
   expect app.game.body.warmth == 33
 }
 
+const too_cold = "You're too cold to sleep."
+
+test "if she comes home freezing, holding z doesn't freeze her to death" {
+  var app = App.new(1)
+  screen = type_keys(edit app, " kLHHllllj" + "z".repeat(20))
+  expect app.game.outcome() is none
+  expect screen.contains(too_cold) and screen.contains("You're freezing. Climb onto the bear.")
+  expect screen.contains("south wind in 74 turns")
+  expect type_keys(edit app, ".").contains("south wind in 73 turns")
+  outside = type_keys(edit app, "kz")
+  expect outside.contains("You can only sleep in your nest.")
+  expect outside.contains("south wind in 72 turns")
+}
+
+test "once the cold has woken her, she can't go back to sleep" {
+  var app = App.new(1)
+  app.mode = :awake
+  woken = hold_z(edit app, 150, 33ms)
+  expect woken.contains("You wake up shivering.") and woken.contains("Press space to get up.")
+  expect woken.contains("south wind in 33 turns")
+  screen = type_keys(edit app, " z")
+  expect screen.contains(too_cold) and screen.contains("south wind in 33 turns")
+}
+
 test "once she's startled, any key but z gets her up without taking a turn, and she may sleep again" {
   var app = App.new(1)
   app.mode = :awake
