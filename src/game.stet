@@ -172,6 +172,9 @@ pub fn Game.play(edit self, action: Action) {
   // He's the only heater.
   claim if @body.warmth > old @body.warmth { body.is_near(@vole, @bear.posture) }
 
+  // She never freezes to death in her sleep.
+  claim if succeeds and action is :sleep { @body.warmth > 0 }
+
   // Every seed that's eaten feeds her.
   claim if succeeds {
     @body.belly
