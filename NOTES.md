@@ -17,6 +17,7 @@ None.
 11. He isn't at rest until his itches have faded. So I'm told "Let him settle first." if he'd still move were I only to wait, or if I'm at the step's crack and an itch would change where the step leaves him.
 12. Apart from the message "Not that way. He's about to come down there.", a scurry leaves everything, my plan included, just as taking the same steps one at a time would.
 13. No step of a scurry bruises me, or leaves me without time to get clear.
+14. I never freeze to death in my sleep.
 
 ## Other rules
 - She wins by living until spring, and loses by freezing, starving or being squashed three times.
@@ -34,7 +35,8 @@ None.
 - A freezing vole is told to climb onto him, unless she's on him or shut in. Then she's told that he's warming her if the panel shows a gain, and otherwise, even at 0, to get out of the draft or drip.
 - A draft, a splash or an itch on his fur ends in `░`, and one on the floor doesn't. A crack in the roof and the vole look the same on both.
 - While he stirs, a mark hides the crack or the cache's number that's under it. On her own cell it's `@!` or `@/`, which hides her moss.
-- She's woken by cold, hunger, eating the nest's last seed, a new week, a stir that threatens the door, or any key but `z`. When the cold, the hunger or the stir has only just begun, it takes a key other than `z` to get up, and that takes no turn. After that, each `z` sleeps for one turn while the danger lasts.
+- She's woken by cold, hunger, eating the nest's last seed, a new week, a stir that threatens the door, or any key but `z`. When the cold, the hunger or the stir has only just begun, it takes a key other than `z` to get up, and that takes no turn. After that, each `z` sleeps for one turn while the hunger or the stir lasts.
+- While she's freezing in the nest, `z` is refused with "You're too cold to sleep.", even if she's warming up. If she's shut in then, the hint doesn't offer `z`.
 - While she's shut in the nest, `t` nips whichever part of him is on the doorstep, even his back. A nip takes one turn awake and leaves no itch. She's told to nip him until he's about to lift off the doorstep, and then to leave as soon as he does.
 - Each nip adds 10 to his soreness, which counts in full against every posture that covers the doorstep, and no other. It doesn't fade, and is gone once he has moved clear, so he may well come back. A nip during a stir counts, but doesn't change that stir.
 - The panel lists his four worst complaints. His soreness is ranked among them by its size, as "Nip on his back" or "Nip on his paw", and comes first in a tie.

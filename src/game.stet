@@ -24,6 +24,7 @@ pub type Refusal =
   | nothing_to_tickle
   | not_ticklish
   | not_in_nest
+  | too_cold
   | game_over
 
 pub type Outcome = spring | frozen | starved | squashed
@@ -202,7 +203,10 @@ pub fn Game.play(edit self, action: Action) {
     :work => if seeds.cache_at(@vole) is some(cache) { @dig(cache) } else { @move_moss() }
     :tickle => if @is_shut_in() { @bear.nip() } else { @tickle() }
     :wait => {}
-    :sleep => if @vole != den.nest { fail Refusal.not_in_nest }
+    :sleep => {
+      if @vole != den.nest { fail Refusal.not_in_nest }
+      if @body.is_cold() { fail Refusal.too_cold }
+    }
   }
 
   @pass_turn(is_asleep: action is :sleep)
@@ -255,7 +259,7 @@ pub spec fn Game.allows(self, action: Action) -> Bool {
       @bear.posture.part_at(@vole) is some(part) and part is not :back
     }
     :wait => true
-    :sleep => @vole == den.nest
+    :sleep => @vole == den.nest and @body.warmth > 33
   }
 }
 

@@ -13,6 +13,13 @@ pub fn refreshed(state: Game) -> Game { Game { ..state, body: Body {} } }
 
 pub fn with_body(state: Game, body: Body) -> Game { Game { ..state, body } }
 
+// Returns a new game in which she has eaten every seed in the nest.
+pub fn with_empty_nest() -> Game {
+  var state = Game.new(1)
+  while state.seeds.pantry > 0 { state.seeds.eat_from_pantry() }
+  state
+}
+
 // Returns a new game in which she has dug one seed.
 pub fn having_dug(cache: Cache) -> Game {
   var state = Game.new(1)

@@ -19,9 +19,14 @@ fn ticklishness(state: Game, cell: Cell) -> Int {
   comfort.sensitivity(part, :tickle)
 }
 
+// She sleeps if she can.
+fn rest(state: Game) -> Action {
+  if state.vole == den.nest and not state.body.is_cold() { :sleep } else { :wait }
+}
+
 pub fn walk_to(state: Game, goal: Cell) -> Action {
   if state.vole == den.nest {
-    return if state.is_door_blocked() { :sleep } else { :walk(:north) }
+    return if state.is_door_blocked() { rest(state) } else { :walk(:north) }
   }
 
   if state.vole == den.doorstep and goal == den.nest {
@@ -75,9 +80,7 @@ pub fn situation(state: Game) -> Situation {
 
 fn Robot.coax(self, state: Game, is_wanted: fn(Posture) -> Bool) -> Action? {
   if not @moves_moss { return none }
-  if is_wanted(situation(state).settled(state.weather()).lying) {
-    return if state.vole == den.nest { :sleep } else { :wait }
-  }
+  if is_wanted(situation(state).settled(state.weather()).lying) { return rest(state) }
 
   crack = try crack_to_work(state, is_wanted)
   if cracks.within_reach(state.vole, state.bear.posture) == crack { return :work }

@@ -1,5 +1,6 @@
 // A Session runs the view with no terminal.
 
+import ./body { Body }
 import ./comfort
 import ./den
 import ./game { Game }
@@ -172,7 +173,7 @@ test "once the cold has woken her, she can't go back to sleep" {
   expect screen.contains(too_cold) and screen.contains("south wind in 33 turns")
 }
 
-test "once she's startled, any key but z gets her up without taking a turn, and she may sleep again" {
+test "once she's startled, any key but z gets her up without taking a turn" {
   var app = App.new(1)
   app.mode = :awake
   expect hold_z(edit app, 150, 33ms).contains("Press space to get up.")
@@ -180,10 +181,27 @@ test "once she's startled, any key but z gets her up without taking a turn, and 
   screen = type_keys(edit app, each(" ", "k", "x"))
   expect app.game.turn == turn and screen.contains("You're freezing")
   expect not screen.contains("get up")
+}
 
-  // It's the same cold, so it doesn't startle her again.
-  _ = type_keys(edit app, "zzz")
-  expect app.game.turn == turn + 3
+test "once hunger has startled her, she may sleep again, a turn at a time" {
+  var shown = app.showing(game.with_body(game.with_empty_nest(), Body { belly: 100 }), "")
+  expect hold_z(edit shown, 10, 33ms).contains("Hunger wakes you.") and shown.game.turn == 1
+
+  // It's the same hunger, so it doesn't startle her again.
+  _ = type_keys(edit shown, " zzz")
+  expect shown.game.turn == 4 and shown.game.body.belly == 96
+}
+
+test "shut in and freezing, she can't sleep and isn't told to, until he has warmed her" {
+  shut_in = game_after(shut_in_by_his_back())
+  var shown = app.showing(game.with_body(shut_in, Body { warmth: 33 }), "")
+  screen = type_keys(edit shown, "z")
+  expect screen.contains(too_cold) and screen.contains("You're freezing, but he's warming you.")
+  expect screen.lines().has("You're shut in. Press t to nip him until he moves.")
+  expect shown.game.turn == shut_in.turn
+  expect type_keys(edit shown, ".").contains("until he moves, or z to sleep.")
+  _ = type_keys(edit shown, "z")
+  expect shown.mode is :asleep
 }
 
 // Whether she's cold, whether she's starving, and whether the door is marked.
@@ -191,10 +209,10 @@ fn dangers(state: Game) -> [Bool; 3] {
   [state.body.warmth < 34, state.body.belly < 100, state.bear.threatens(den.doorstep)]
 }
 
-// Sleeps until the winter ends or a danger begins.
+// Sleeps until the winter ends or a danger begins, unless she's freezing already.
 fn slept_until_danger(start: Game) -> Game {
   var state = start
-  while state.outcome() is none {
+  while state.outcome() is none and state.body.warmth >= 34 {
     had = dangers(state)
     state.play(:sleep)
     for at, is_so in dangers(state) {
@@ -240,6 +258,11 @@ test "each danger startles her as it begins, even while she's sleeping through a
   for start in List.filled_by(8, number => number).flat_map(number => homecomings(number)) {
     var app = copy start
     while app.game.outcome() is none {
+      if app.game.body.is_cold() {
+        app.act(:wait)
+        continue
+      }
+
       had = dangers(app.game)
       app.act(:sleep)
       is_new = List.filled_by(3, at => dangers(app.game)[at] and not had[at]).has(true)

@@ -21,6 +21,7 @@ pub table refusal(reason: Refusal) -> Str {
   :nothing_to_tickle => "Climb onto him first."
   :not_ticklish      => "The fur on his back is too thick. Try a paw, an ear or his nose."
   :not_in_nest       => "You can only sleep in your nest."
+  :too_cold          => "You're too cold to sleep."
   :game_over         => "This winter is over."
 }
 
@@ -246,6 +247,8 @@ fn nest_hint(game: Game) -> Str {
   if game.is_door_blocked() {
     return if game.bear.is_leaving(den.doorstep) {
       "He's about to move off your door. Leave as soon as he does."
+    } else if game.body.is_cold() {
+      "You're shut in. Press t to nip him until he moves."
     } else {
       "You're shut in. Press t to nip him until he moves, or z to sleep."
     }
