@@ -1,4 +1,5 @@
 // What the player sees besides the game itself.
+import ./arrows
 import ./den { Direction }
 import ./game { Action, Game }
 import ./plan { Plan }
@@ -20,6 +21,7 @@ pub type App {
   pub readonly is_planning: Bool = false,
   // It has a message of its own, so that the news is still there when it closes.
   pub readonly plan_message: Text = "",
+  pub arrows: arrows.Watcher = arrows.Watcher.new(),
 }
 
 pub fn App.new(winter_number: u32) -> App { App { winter_number, game: Game.new(winter_number) } }

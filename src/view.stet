@@ -37,7 +37,7 @@ fn run(edit app: App) {
   }
 
   if app.mode is :asleep and ui.every("sleep", sleeping_turn) { app.act(:sleep) }
-  on_key(key => press(edit app, key))
+  on_key(edit app, (edit now, key) => press(edit now, key))
 }
 
 // The game stands still while part of it would be hidden, so that no warning is missed. Only the
@@ -51,13 +51,16 @@ fn pause(edit app: App) {
     )
   }
 
-  on_key(key => if key is :char('q') or app.mode is :confirming_quit { press(edit app, key) })
+  on_key(edit app, (edit now, key) => {
+    if key is :char('q') or now.mode is :confirming_quit { press(edit now, key) }
+  })
 }
 
-fn on_key(handle: fn(Key)) {
+fn on_key(edit app: App, handle: fn(edit App, Key)) {
   ui.on_event(event => {
+    if app.arrows.is_stray(event) { return true }
     :key(key, mods) = event else return false
-    handle(as_plain(key, mods) else return false)
+    handle(edit app, as_plain(key, mods) else return false)
     true
   })
 }
