@@ -210,6 +210,23 @@ test "she scurries over marks while there's time" {
   expect shown.game.body.bruises == 0
 }
 
+const door_warning = "He's about to lie across your door."
+
+test "she stops as he starts to stir toward her door, but not if she sets out during that stir" {
+  var shown = first_turn()
+  expect press(edit shown, "KtKjKL JK  Jt kH").contains("south wind in 53 turns")
+  screen = expect_scurry(edit shown, "J", steps: 7, turns_left: 46)
+  expect screen.contains(door_warning) and screen.contains("Moves in 5") and message(screen) == ""
+  _ = expect_scurry(edit shown, "J", steps: 4, turns_left: 42)
+  expect shown.game.vole == den.nest
+}
+
+test "she stops for that stir even if it starts on her first step" {
+  var shown = first_turn()
+  expect press(edit shown, "KHlt").contains("south wind in 76 turns")
+  expect expect_scurry(edit shown, "J", steps: 1, turns_left: 75).contains(door_warning)
+}
+
 type Stop = refusal | news | cache | moss | doorstep | cold | hunger | marks
 
 fn after(state: Game, action: game.Action) -> Game? {
