@@ -80,12 +80,16 @@ pub fn App.scurry(edit self, way: Direction) {
   // It never hurts her.
   claim @game.body.bruises == old @game.body.bruises
 
+  // Only its last step is shown, so no earlier one may bring a threat to her door.
+  claim every step in 1..@game.turn - old @game.turn { not brings_threat(old self, way, step) }
+
   loop {
     spec steps = @game.turn - old @game.turn
 
     invariant steps >= 0 and identical(self, walked(old self, way, steps))
     invariant steps == 0 or @game.allows(:walk(way))
     invariant @game.body.bruises == old @game.body.bruises
+    invariant every step in 1..=steps { not brings_threat(old self, way, step) }
 
     if scurry.is_unsafe(@game, way) {
       @message = words.not_that_way
@@ -102,6 +106,12 @@ pub fn App.scurry(edit self, way: Direction) {
 
 spec fn walked(start: App, way: Direction, steps: Int) -> App {
   if steps <= 0 { start } else { after_step(walked(start, way, steps - 1), way) }
+}
+
+// Whether the doorstep is marked after this step, and wasn't before it.
+spec fn brings_threat(start: App, way: Direction, step: Int) -> Bool {
+  walked(start, way, step).game.bear.threatens(den.doorstep)
+    and not walked(start, way, step - 1).game.bear.threatens(den.doorstep)
 }
 
 fn after_step(before: App, way: Direction) -> App {
