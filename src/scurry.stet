@@ -11,6 +11,7 @@ pub fn stops(before: Game, after: Game, way: Direction) -> Bool {
     or (any cache: seeds.Cache { cache.cell == after.vole and after.seeds.left_in(cache) > 0 })
     or (would_move_moss(after) and not would_move_moss(before))
     or (after.vole == den.doorstep and way.down == 0)
+    or (after.bear.threatens(den.doorstep) and not before.bear.threatens(den.doorstep))
     or after.body.warmth <= 33
     or after.body.belly <= 99
   claim if before.outcome() is none { result == has_reason }
@@ -19,6 +20,7 @@ pub fn stops(before: Game, after: Game, way: Direction) -> Bool {
     or (seeds.cache_at(after.vole) is some(cache) and after.seeds.left_in(cache) > 0)
     or (can_move_moss(after) and not can_move_moss(before))
     or (after.vole == den.doorstep and way is :east | :west)
+    or (after.bear.threatens(den.doorstep) and not before.bear.threatens(den.doorstep))
     or after.body.is_cold()
     or after.body.is_starving()
 }

@@ -227,7 +227,7 @@ test "she stops for that stir even if it starts on her first step" {
   expect expect_scurry(edit shown, "J", steps: 1, turns_left: 75).contains(door_warning)
 }
 
-type Stop = refusal | news | cache | moss | doorstep | cold | hunger | marks
+type Stop = refusal | news | cache | moss | doorstep | door | cold | hunger | marks
 
 fn after(state: Game, action: game.Action) -> Game? {
   var next = state
@@ -262,6 +262,10 @@ fn walk_until_stopped(edit shown: App, way: Direction) -> List<Stop> {
       :cache => Cache.all.any(cache => cache.cell == now.vole and now.seeds.left_in(cache) > 0)
       :moss => would_move_moss(now) and not would_move_moss(before)
       :doorstep => now.vole == den.doorstep and before.vole.row == now.vole.row
+      :door => before.bear.stir is none
+        and now.bear.stir is some(stir)
+        and stir.to.covers(den.doorstep)
+        and not now.is_door_blocked()
       :cold => now.body.warmth < 34
       :hunger => now.body.belly < 100
       :marks => would_come_to_harm(now, way)
