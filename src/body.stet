@@ -44,6 +44,9 @@ const nest_chill = 1
 pub fn warming(cell: Cell, lying: Posture, nuisances: [Nuisance]) -> Int {
   claim if result >= 0 { is_near(cell, lying) }
 
+  // The nest slows the cold, whatever blows in.
+  claim if cell == den.nest { result >= -1 }
+
   heat(cell, lying) - chill(cell, nuisances)
 }
 
@@ -54,7 +57,7 @@ pub spec fn is_near(cell: Cell, lying: Posture) -> Bool {
 }
 
 fn heat(cell: Cell, lying: Posture) -> Int {
-  claim result == 0 or is_near(cell, lying)
+  claim result == 0 or (result > 0 and is_near(cell, lying))
 
   for distance, given in heat_by_distance {
     for row in cell.row - distance..=cell.row + distance {
