@@ -217,6 +217,7 @@ test "she stops as he starts to stir toward her door, but not if she sets out du
   expect press(edit shown, "KtKjKL JK  Jt kH").contains("south wind in 53 turns")
   screen = expect_scurry(edit shown, "J", steps: 7, turns_left: 46)
   expect screen.contains(door_warning) and screen.contains("Moves in 5") and message(screen) == ""
+  expect screen.contains("Will block your door!")
   _ = expect_scurry(edit shown, "J", steps: 4, turns_left: 42)
   expect shown.game.vole == den.nest
 }

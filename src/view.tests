@@ -437,3 +437,16 @@ test "freezing, she's told to climb onto him only until she has" {
   expect on_him.lines()[2].ends_with(" +5")
   expect on_him.contains("You're freezing, but he's warming you.")
 }
+
+test "the panel warns of the door while the warning under the map is about something else" {
+  var app = App.new(1)
+  screen = type_keys(edit app, " KLJKHKhJt")
+  expect screen.contains("You're starving. Find a seed.") and not screen.contains("lie across")
+  expect screen.contains("Moves in 5") and screen.contains("south wind in 32 turns")
+  expect screen.contains("Will block your door!") and not screen.contains("Blocking")
+  waited = type_keys(edit app, "....")
+  expect waited.contains("Will block your door!") and waited.contains("south wind in 28 turns")
+  blocked = type_keys(edit app, ".")
+  expect blocked.contains("Blocking your door!") and not blocked.contains("Will block")
+  expect blocked.contains("south wind in 27 turns")
+}
