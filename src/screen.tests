@@ -4,7 +4,8 @@ import colors { ColorSupport }
 import extra/term_ui as ui
 import extra/tui { Style }
 import ./app { App }
-import ./body
+import ./bear
+import ./body { Body }
 import ./comfort { Nuisance }
 import ./cracks { Crack }
 import ./den { Cell }
@@ -237,6 +238,7 @@ fn check_panel(screen: Screen, state: Game) {
   }
 
   expect lines[12..].starts_with(words.complaints(state).first_items(4))
+  expect lines.has("Will block your door!") == screen.look_at(den.doorstep).glyph.ends_with("!")
   expect lines.has("Blocking your door!") == state.bear.covers(den.doorstep)
 }
 
@@ -382,6 +384,55 @@ test "the screen tells the truth" {
   })
 
   check_ending(Screen.of(edit ended), ended.game)
+}
+
+// Whether anything on the screen says in words that he's about to block the door.
+fn warns_of_door(start: App) -> Bool {
+  var shown = copy start
+  screen = Screen.of(edit shown)
+  screen.messages().contains("lie across your door") or screen.panel().has("Will block your door!")
+}
+
+test "at each turn of every stir toward her door she's told of it, whatever else is wrong" {
+  set_time_limit(120s)
+  her = Body { warmth: each(20, 100), belly: each(50, 300) }
+  for sleeper in bear.every_stir().filter(it => it.threatens(den.doorstep)) {
+    for vole in [den.nest, den.doorstep, Cell { column: 14, row: 1 }] {
+      expect warns_of_door(app.showing(game.with_body(game.standing_with(sleeper, vole), her), ""))
+    }
+  }
+}
+
+// Returns where each way of passing time leaves her, when she's next asked for a key.
+fn next_choices(start: App) -> List<App> {
+  var found = List<App>()
+  for way in den.Direction.all {
+    var walked = copy start, scurried = copy start
+    walked.act(:walk(way))
+    scurried.scurry(way)
+    found += [walked, scurried]
+  }
+
+  var slept = copy start
+  slept.act(:sleep)
+  while slept.mode is :asleep { slept.act(:sleep) }
+  found + [slept]
+}
+
+test "whether she walks, scurries or sleeps, she has been told before he blocks the door" {
+  set_time_limit(120s)
+  var blockings = 0
+  for number in 0..winters {
+    _ = watch(number, (edit shown) => {
+      if not shown.game.is_door_blocked()
+          and next_choices(shown).any(it => it.game.is_door_blocked()) {
+        expect warns_of_door(shown)
+        blockings += 1
+      }
+    })
+  }
+
+  expect blockings > 0
 }
 
 fn is_ever(is_so: fn(Game) -> Bool) -> Bool {
