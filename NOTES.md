@@ -18,6 +18,7 @@ None.
 12. Apart from the message "Not that way. He's about to come down there.", a scurry leaves everything, my plan included, just as taking the same steps one at a time would.
 13. No step of a scurry bruises me, or leaves me without time to get clear.
 14. I never freeze to death in my sleep.
+15. Before he blocks the door, I'm always told in words, whether I'm walking, scurrying or asleep.
 
 ## Other rules
 - She wins by living until spring, and loses by freezing, starving or being squashed three times.
@@ -40,6 +41,7 @@ None.
 - While she's shut in the nest, `t` nips whichever part of him is on the doorstep, even his back. A nip takes one turn awake and leaves no itch. She's told to nip him until he's about to lift off the doorstep, and then to leave as soon as he does.
 - Each nip adds 10 to his soreness, which counts in full against every posture that covers the doorstep, and no other. It doesn't fade, and is gone once he has moved clear, so he may well come back. A nip during a stir counts, but doesn't change that stir.
 - The panel lists his four worst complaints. His soreness is ranked among them by its size, as "Nip on his back" or "Nip on his paw", and comes first in a tie.
+- Just while he's stirring toward blocking the door, the panel says "Will block your door!", where it later says "Blocking your door!". Only the most urgent warning is shown under the map: his landing on her, then cold, then hunger, then the door.
 - While he's about to block the door, she's told "Get out now, or you'll be shut in." only if she can still do it unhurt.
 - Until she has dug a seed, the hint about sleeping is replaced by one about planning.
 - `p` opens the plan only while she's up and the winter isn't over. If she's asleep, or a danger has just woken her, it gets her up as other keys do. `?` and `q` come back to the plan.

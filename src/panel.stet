@@ -14,6 +14,7 @@ import ./words
 pub const width = 23
 const bar_width = 14
 const heading = Style { bold: true }
+const alarming = Style { color: :red, bold: true }
 
 pub fn show(game: Game) {
   ui.column(width: :fixed(width), () => {
@@ -35,7 +36,7 @@ pub fn show_plan(steps: [Step], game: Game, ahead: Outlook) {
     ui.label("Moves {ahead.moves}")
     ui.label("Seeds uncovered {uncovered.sum(cache => game.seeds.left_in(cache))}")
     if ahead.bear.covers(den.doorstep) {
-      ui.label("Door blocked", style: Style { color: :red, bold: true })
+      ui.label("Door blocked", style: alarming)
     } else {
       ui.label("Door clear")
     }
@@ -79,9 +80,10 @@ fn sleeper(game: Game) {
     ui.label(complaint, style: Style { color: :cyan })
   }
 
-  if game.is_door_blocked() {
-    ui.label("Blocking your door!", style: Style { color: :red, bold: true })
-  }
+  if game.is_door_blocked() { ui.label("Blocking your door!", style: alarming) }
+
+  // The warning under the map may be about something more urgent.
+  if game.bear.threatens(den.doorstep) { ui.label("Will block your door!", style: alarming) }
 }
 
 fn gauge(title: Str, value: Int, most: Int, color: Color, note: Str) {
