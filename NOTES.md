@@ -36,7 +36,7 @@ None.
 - A freezing vole is told to climb onto him, unless she's on him or shut in. Then she's told that he's warming her if the panel shows a gain, and otherwise, even at 0, to get out of the draft or drip.
 - A draft, a splash or an itch on his fur ends in `░`, and one on the floor doesn't. A crack in the roof and the vole look the same on both.
 - While he stirs, a mark hides the crack or the cache's number that's under it. On her own cell it's `@!` or `@/`, which hides her moss.
-- She's woken by cold, hunger, eating the nest's last seed, a new week, a stir that threatens the door, or any key but `z`. When the cold, the hunger or the stir has only just begun, it takes a key other than `z` to get up, and that takes no turn. After that, each `z` sleeps for one turn while the hunger or the stir lasts.
+- She's woken by cold, hunger, eating the nest's last seed, a new week, a stir that threatens the door, or any key but `z` that the game doesn't ignore. Keys with Ctrl or Alt don't wake her. When the cold, the hunger or the stir has only just begun, it takes a key other than `z` to get up, and that takes no turn. After that, each `z` sleeps for one turn while the hunger or the stir lasts.
 - While she's freezing in the nest, `z` is refused with "You're too cold to sleep.", even if she's warming up. If she's shut in then, the hint doesn't offer `z`.
 - While she's shut in the nest, `t` nips whichever part of him is on the doorstep, even his back. A nip takes one turn awake and leaves no itch. She's told to nip him until he's about to lift off the doorstep, and then to leave as soon as he does.
 - Each nip adds 10 to his soreness, which counts in full against every posture that covers the doorstep, and no other. It doesn't fade, and is gone once he has moved clear, so he may well come back. A nip during a stir counts, but doesn't change that stir.
@@ -54,5 +54,6 @@ None.
 - While steps remain and the winter isn't over, a line under the map gives the first. A step of moss adds "Let him settle first." when rule 11 calls for it. If the steps would leave him lying otherwise than the plan showed when she last closed it, the line says instead that the plan no longer holds. It's left out when the news, a warning and a hint fill the room.
 - Shift with an arrow, or a capital `HJKL` or `WASD`, scurries. She stops after a step if the next would be refused, if it brought news, if she's on a cache that has seeds, if space has just become able to move moss, if she has come onto the doorstep from the east or the west, if he has just started a stir that will block the door, or if she's freezing or starving. Only a refusal of the first step is shown. A stir that begins with him across the door already doesn't count as blocking it.
 - Getting clear of his marks means getting onto unmarked floor, onto him or into the nest. A scurry may leave her with no turn to spare for that. If she's on the marks and it's already too late, she can't scurry at all, though she can walk.
+- On every screen, the game ignores keys with Ctrl or Alt, Shift with a key such as Tab or Home, and the last letter of an arrow that arrived in pieces. Ctrl-C still quits, Ctrl-Z suspends and Ctrl-L redraws.
 - Wherever a walking key doesn't walk, a scurrying key does just what it does.
 - A refused action takes no turn. Quitting a winter that's under way takes a second `q`. The game pauses while the terminal is too small, and only quitting works then.

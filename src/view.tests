@@ -124,6 +124,14 @@ test "she sleeps on by the clock, until a key wakes her without taking a turn" {
   expect app.game.turn == 10 and app.game.vole == den.nest
 }
 
+test "a key with Ctrl or Alt doesn't wake her" {
+  var app = App.new(1)
+
+  // These are Ctrl with the up arrow, Ctrl-K, Alt-k and Shift-Tab.
+  _ = type_keys(edit app, " z" + each("\x1b[1;5A", "\x0b", "\x1bk", "\x1b[Z"))
+  expect app.mode is :asleep
+}
+
 test "holding z down doesn't wake her" {
   var app = App.new(1)
   _ = type_keys(edit app, " zz")
