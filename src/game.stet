@@ -293,6 +293,8 @@ fn Game.tickle(edit self) {
 
 // Itches on one cell don't add up, so there's a limit to what tickling can do without moss.
 fn Game.itch(edit self, cell: Cell, strength: comfort.Strength) {
+  claim every itch in @itches { itch.cell == cell or (old @itches).has(itch) }
+
   if @itches.first_where(itch => itch.cell == cell) is some(had) and had.strength >= strength {
     return
   }
