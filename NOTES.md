@@ -54,6 +54,6 @@ None.
 - While steps remain and the winter isn't over, a line under the map gives the first. A step of moss adds "Let him settle first." when rule 11 calls for it. If the steps would leave him lying otherwise than the plan showed when she last closed it, the line says instead that the plan no longer holds. It's left out when the news, a warning and a hint fill the room.
 - Shift with an arrow, or a capital `HJKL` or `WASD`, scurries. She stops after a step if the next would be refused, if it brought news, if she's on a cache that has seeds, if space has just become able to move moss, if she has come onto the doorstep from the east or the west, if he has just started a stir that will block the door, or if she's freezing or starving. Only a refusal of the first step is shown. A stir that begins with him across the door already doesn't count as blocking it.
 - Getting clear of his marks means getting onto unmarked floor, onto him or into the nest. A scurry may leave her with no turn to spare for that. If she's on the marks and it's already too late, she can't scurry at all, though she can walk.
-- On every screen, the game ignores keys with Ctrl or Alt, Shift with a key such as Tab or Home, and the last letter of an arrow that arrived in pieces. Ctrl-C still quits, Ctrl-Z suspends and Ctrl-L redraws.
+- On every screen, the game ignores keys with Ctrl or Alt, Shift with a key such as Tab or Home, and the last letter of an arrow that's read in pieces. Ctrl-C still quits, Ctrl-Z suspends and Ctrl-L redraws.
 - Wherever a walking key doesn't walk, a scurrying key does just what it does.
 - A refused action takes no turn. Quitting a winter that's under way takes a second `q`. The game pauses while the terminal is too small, and only quitting works then.
