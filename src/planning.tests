@@ -1,34 +1,14 @@
 // Planning, as a player sees it at the keyboard.
 import random
-import extra/term_ui as ui
 import ./app { App }
 import ./bear
 import ./cracks { Crack }
 import ./den { Cell }
 import ./game { Game }
+import ./helpers/keyboard { first_turn, screen_after, shut_in_by_his_back, type_keys }
 import ./posture { Posture }
 import ./robot { Robot }
-import ./view
 import ./words
-
-// The first turn of winter 1, with the help page closed.
-pub fn first_turn() -> App {
-  var shown = App.new(1)
-  _ = press(edit shown, " ")
-  shown
-}
-
-// Types these keys, and returns the text on the screen.
-pub fn press(edit shown: App, keys: Str) -> Text {
-  var session = ui.Session.new((80, 24))
-  session.send_keys(keys)
-  session.render((edit provider) => with ui.View = edit provider { view.show(edit shown) }).text()
-}
-
-pub fn screen_after(keys: Str) -> Text {
-  var shown = first_turn()
-  press(edit shown, keys)
-}
 
 // The lines beside the map, without the blank ones.
 fn panel(screen: Str) -> List<Text> {
@@ -71,68 +51,65 @@ fn planned_posture(shown: App) -> Posture { shown.plan.foresee(shown.game).bear.
 
 test "she tries two steps, takes them back, and nothing has changed" {
   var shown = first_turn()
-  before = press(edit shown, "")
+  before = type_keys(edit shown, "")
   expect before.contains("Press p to plan how to coax him off your seeds.")
-  opened = press(edit shown, "p")
+  opened = type_keys(edit shown, "p")
   expect opened.lines()[0]
     == "Your plan   Week 1 of 10: still air   Forecast: south wind in 100 turns"
   expect figures(opened) == "0, 0, clear" and planned_posture(shown) == posture.first
-  expect message(press(edit shown, "4")) == "You have no moss. Pull some out of another crack."
-  one_step = press(edit shown, "2")
+  expect message(type_keys(edit shown, "4")) == "You have no moss. Pull some out of another crack."
+  one_step = type_keys(edit shown, "2")
   expect figures(one_step) == "1, 12, clear" and message(one_step) == ""
   expect planned_posture(shown) == Posture { pose: :sprawled, down: 1 }
-  expect message(press(edit shown, "3"))
+  expect message(type_keys(edit shown, "3"))
     == "You can carry only one tuft, and this crack is plugged already."
-  two_steps = press(edit shown, "4")
+  two_steps = type_keys(edit shown, "4")
   expect figures(two_steps) == "2, 24, blocked"
   expect steps(two_steps) == ["Open north-east (2)", "Plug south-east (4)"]
   expect planned_posture(shown) == Posture { pose: :paws_south, down: 1 }
-  expect press(edit shown, "uu\x1b[A p") == before and shown.game == Game.new(1)
+  expect type_keys(edit shown, "uu\x1b[A p") == before and shown.game == Game.new(1)
 }
 
 test "a step can take several moves, and a ninth is refused" {
   var shown = first_turn()
-  expect figures(press(edit shown, "p51")) == "4, 36, clear"
+  expect figures(type_keys(edit shown, "p51")) == "4, 36, clear"
   expect planned_posture(shown) == Posture { pose: :paws_north, down: -1 }
-  full = press(edit shown, "uu77777777")
+  full = type_keys(edit shown, "uu77777777")
   expect figures(full) == "0, 0, clear" and steps(full).size == 8 and message(full) == ""
-  refused = press(edit shown, "7")
+  refused = type_keys(edit shown, "7")
   expect message(refused) == "A plan can have only 8 steps. Press u to take one back."
   expect panel(refused) == panel(full)
 }
 
 test "it matters whether the weather turns before a step or after it" {
   var shown = first_turn()
-  screen = press(edit shown, "p2f")
+  screen = type_keys(edit shown, "p2f")
   expect figures(screen) == "2, 12, blocked"
   expect steps(screen) == ["Open north-east (2)", "Wait for south wind"]
-  expect message(press(edit shown, "f"))
+  expect message(type_keys(edit shown, "f"))
     == "The forecast reaches only one week ahead, and your plan has it already."
-  expect figures(press(edit shown, "uuf2")) == "3, 12, clear"
+  expect figures(type_keys(edit shown, "uuf2")) == "3, 12, clear"
   expect planned_posture(shown) == Posture { pose: :curled, across: -1 }
 }
 
 test "moving other moss drops the plan" {
   var shown = first_turn()
-  screen = press(edit shown, "p6p{"k".repeat(16)}lll ")
+  screen = type_keys(edit shown, "p6p{"k".repeat(16)}lll ")
   expect message(screen) == "You tug the moss out. You drop your plan."
     and plan_line(screen) is none
-  opened = press(edit shown, "p")
+  opened = type_keys(edit shown, "p")
   expect steps(opened) == [] and figures(opened) == "1, 12, clear"
 }
 
 test "shut in, she can see that one nip would only get him off the door for a moment" {
   var shown = first_turn()
-  _ = press(
-    edit shown,
-    "{"k".repeat(16)}lll {"j".repeat(8)}h kk{"l".repeat(8)}  {"h".repeat(10)}{"j".repeat(10)}.",
-  )
-  expect shown.game.is_shut_in() and figures(press(edit shown, "p")) == "0, 12, blocked"
-  expect figures(press(edit shown, "ptp")) == "2, 12, blocked"
+  _ = type_keys(edit shown, shut_in_by_his_back())
+  expect shown.game.is_shut_in() and figures(type_keys(edit shown, "p")) == "0, 12, blocked"
+  expect figures(type_keys(edit shown, "ptp")) == "2, 12, blocked"
   expected = planned_posture(shown)
-  _ = press(edit shown, "p.....")
+  _ = type_keys(edit shown, "p.....")
   expect not shown.game.is_door_blocked()
-  _ = press(edit shown, "......")
+  _ = type_keys(edit shown, "......")
   expect shown.game.bear.posture == expected and shown.game.bear.stir is none
 }
 
@@ -170,24 +147,24 @@ const no_longer_holds = "Your plan no longer holds. Press p."
 
 test "the line under the map leads her through the plan" {
   var shown = first_turn()
-  expect plan_line(press(edit shown, "p24p")) == open_north_east
-  expect plan_line(press(edit shown, "k".repeat(7))) == open_north_east + settle_first
+  expect plan_line(type_keys(edit shown, "p24p")) == open_north_east
+  expect plan_line(type_keys(edit shown, "k".repeat(7))) == open_north_east + settle_first
   expect shown.game.bear.stir is not none
-  expect plan_line(press(edit shown, "k".repeat(9) + "lll")) == open_north_east
-  expect plan_line(press(edit shown, " ")) == "Plan: plug the south-east crack." + settle_first
-  expect plan_line(press(edit shown, ".....")) == "Plan: plug the south-east crack."
+  expect plan_line(type_keys(edit shown, "k".repeat(9) + "lll")) == open_north_east
+  expect plan_line(type_keys(edit shown, " ")) == "Plan: plug the south-east crack." + settle_first
+  expect plan_line(type_keys(edit shown, ".....")) == "Plan: plug the south-east crack."
   expect shown.game.bear.posture == Posture { pose: :sprawled, down: 1 }
-  opened = press(edit shown, "p")
+  opened = type_keys(edit shown, "p")
   expect steps(opened) == ["Plug south-east (4)"] and figures(opened) == "1, 24, blocked"
 }
 
 test "a tickle spoils the plan, until she has seen where it leads now" {
   var shown = first_turn()
-  expect plan_line(press(edit shown, "p2pkkkllll")) == open_north_east + settle_first
-  expect plan_line(press(edit shown, "t")) == no_longer_holds
-  expect figures(press(edit shown, "p")) == "2, 12, clear"
+  expect plan_line(type_keys(edit shown, "p2pkkkllll")) == open_north_east + settle_first
+  expect plan_line(type_keys(edit shown, "t")) == no_longer_holds
+  expect figures(type_keys(edit shown, "p")) == "2, 12, clear"
   expect planned_posture(shown) == Posture { pose: :curled }
-  expect plan_line(press(edit shown, "p")) == open_north_east + settle_first
+  expect plan_line(type_keys(edit shown, "p")) == open_north_east + settle_first
 }
 
 test "a new week is crossed off if she planned for it, and otherwise can spoil the plan" {
@@ -196,8 +173,8 @@ test "a new week is crossed off if she planned for it, and otherwise can spoil t
     ("p2p", open_north_east, "{no_longer_holds}"),
   )
   var shown = first_turn()
-  expect plan_line(press(edit shown, "{keys}{".".repeat(30)}kkkkk{".".repeat(64)}")) == before
-  expect shown.game.turn == 99 and plan_line(press(edit shown, ".")) == after
+  expect plan_line(type_keys(edit shown, "{keys}{".".repeat(30)}kkkkk{".".repeat(64)}")) == before
+  expect shown.game.turn == 99 and plan_line(type_keys(edit shown, ".")) == after
 }
 
 fn plan_line_after(keys: Str) -> Text? { plan_line(screen_after(keys)) }
@@ -228,7 +205,7 @@ test "the line gives way to the news, a warning and a hint, but only if they fil
 
   warning = words.warning(state) else panic("she isn't warned")
   var shown = app.showing(state, "Some news. ".repeat(news_rows * 7))
-  screen = press(edit shown, "p2p")
+  screen = type_keys(edit shown, "p2p")
   expect (words.hint(state) != "") == has_hint and screen.contains(words.hint(state))
   expect screen.count("Some news.") == news_rows * 7 and screen.contains(warning)
   expect (plan_line(screen) is none) == (news_rows == 2 and has_hint)
@@ -241,7 +218,7 @@ test "the most news that a turn can bring still fits, with a warning and a hint"
     for cell in den.cells.filter(cell => sleeper.threatens(cell)) {
       if cracks.within_reach(cell, sleeper.posture) is none { continue }
       var shown = app.showing(game.as_the_week_ends(sleeper, cell), "")
-      screen = press(edit shown, "p7p ")
+      screen = type_keys(edit shown, "p7p ")
       expect screen.lines()[23].ends_with("q quit") and not screen.contains("…")
       expect screen.contains(words.hint(shown.game))
       longest = max(longest, shown.message.size)
@@ -254,18 +231,18 @@ test "the most news that a turn can bring still fits, with a warning and a hint"
 
 test "she's told to let a footstep fade, if it would tip him another way than the plan showed" {
   var shown = first_turn()
-  _ = press(edit shown, "{"k".repeat(8)}{"h".repeat(5)} {"l".repeat(7)} {".".repeat(10)}p8p")
+  _ = type_keys(edit shown, "{"k".repeat(8)}{"h".repeat(5)} {"l".repeat(7)} {".".repeat(10)}p8p")
   expected = planned_posture(shown)
-  expect plan_line(press(edit shown, "k")) == "Plan: open the east roof crack." + settle_first
+  expect plan_line(type_keys(edit shown, "k")) == "Plan: open the east roof crack." + settle_first
 
   // The footstep alone wouldn't move him.
   var idle = copy shown.game, hasty = copy shown
   expect game.wait_until_he_rests(edit idle) == 0
-  _ = press(edit hasty, " " + ".".repeat(30))
+  _ = type_keys(edit hasty, " " + ".".repeat(30))
   expect hasty.game.bear.posture != expected
 
-  expect plan_line(press(edit shown, ".")) == "Plan: open the east roof crack."
-  _ = press(edit shown, " " + ".".repeat(30))
+  expect plan_line(type_keys(edit shown, ".")) == "Plan: open the east roof crack."
+  _ = type_keys(edit shown, " " + ".".repeat(30))
   expect shown.game.bear.posture == expected
 }
 
@@ -321,13 +298,13 @@ test "whatever she plans, the winter goes as it would have, and the steps keep t
   while unplanned.outcome() is none {
     if rng.below(12) == 0 {
       shown.mode = :awake
-      _ = press(edit shown, "p")
+      _ = type_keys(edit shown, "p")
       for _ in 0..rng.below(8) {
         key = "12345678fuu".char_list()[rng.below(11)]
-        expect (message(press(edit shown, "{key}")) == "") == model.press(key, unplanned)
+        expect (message(type_keys(edit shown, "{key}")) == "") == model.press(key, unplanned)
       }
 
-      line = plan_line(press(edit shown, "p"))
+      line = plan_line(type_keys(edit shown, "p"))
       expect line != no_longer_holds and not shown.is_planning
     }
 

@@ -6,8 +6,8 @@ import ./app { App }
 import ./cracks { Crack }
 import ./den { Cell }
 import ./game { Action, Game }
+import ./helpers/keyboard { render }
 import ./robot { Robot }
-import ./view
 import ./weather { Weather, Winter }
 
 fn play_winter(number: Int, moves_moss: Bool) -> Game {
@@ -91,11 +91,6 @@ table keys_for(action: Action) -> Str {
   :sleep        => "zx"
 }
 
-fn type_keys(edit session: ui.Session, edit shown: App, keys: Str) -> Text {
-  session.send_keys(keys)
-  session.render((edit provider) => with ui.View = edit provider { view.show(edit shown) }).text()
-}
-
 // Reads the warning off the screen, where the map starts on the second line.
 fn marked_cells(screen: Str) -> List<Cell> {
   lines = screen.lines().map(line => line.char_list())
@@ -105,12 +100,13 @@ fn marked_cells(screen: Str) -> List<Cell> {
 test "through a whole winter at the keyboard, he comes down on just the cells that were marked" {
   set_time_limit(120s)
   var shown = App.new(0), session = ui.Session.new((80, 24)), player = Robot { moves_moss: true }
-  var screen = type_keys(edit session, edit shown, " "), marks = List<List<Cell>>(), moves = 0
+  session.send_keys(" ")
+  var screen = render(edit session, edit shown).text(), marks = List<List<Cell>>(), moves = 0
   while shown.game.outcome() is none {
     before = shown.game.bear.posture
     marks.push(marked_cells(screen))
-    keys = keys_for(player.choose(shown.game))
-    screen = type_keys(edit session, edit shown, keys)
+    session.send_keys(keys_for(player.choose(shown.game)))
+    screen = render(edit session, edit shown).text()
     expect not screen.contains("…")
 
     after = shown.game.bear.posture

@@ -10,17 +10,17 @@ import ./comfort { Nuisance }
 import ./cracks { Crack }
 import ./den { Cell }
 import ./game { Action, Game }
+import ./helpers/keyboard { render }
 import ./palette
 import ./robot { Robot }
 import ./seeds { Cache }
-import ./view
 import ./words
 
 type Screen { characters: List<List<(Char, Style)>> }
 
 fn Screen.of(edit shown: App) -> Screen {
   var session = ui.Session.new((80, 24))
-  frame = session.render((edit provider) => with ui.View = edit provider { view.show(edit shown) })
+  frame = render(edit session, edit shown)
   Screen {
     characters: frame.runs()
       .map(runs => runs.flat_map(run => run.text.char_list().map(letter => (letter, run.style)))),

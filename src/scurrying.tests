@@ -5,7 +5,8 @@ import ./bear
 import ./body { Body }
 import ./den { Direction }
 import ./game { Game }
-import ./planning { first_turn, message, plan_line, press, screen_after }
+import ./helpers/keyboard { first_turn, screen_after, shut_in_by_his_back, type_keys }
+import ./planning { message, plan_line }
 import ./robot { Robot }
 import ./seeds { Cache }
 import ./words
@@ -21,7 +22,7 @@ const not_that_way = "Not that way. He's about to come down there."
 // Returns the text on the screen.
 fn expect_scurry(edit shown: App, key: Str, steps: Int, turns_left: Int) -> Text {
   from = shown.game.vole
-  screen = press(edit shown, key)
+  screen = type_keys(edit shown, key)
   expect robot.steps(from, shown.game.vole) == steps
   expect screen.lines()[0].ends_with("south wind in {turns_left} turns")
   screen
@@ -43,7 +44,7 @@ test "she stops for news, at a wall and at moss, and only a first step is refuse
 test "she passes a crack that she can't work, and stops on the doorstep and when she's freezing" {
   west = each("H", "A", shift_left)
   var shown = first_turn()
-  _ = press(edit shown, "k")
+  _ = type_keys(edit shown, "k")
   _ = expect_scurry(edit shown, "L", steps: 8, turns_left: 91)
   _ = expect_scurry(edit shown, west, steps: 8, turns_left: 83)
   expect shown.game.vole == den.doorstep
@@ -54,7 +55,7 @@ test "she passes a crack that she can't work, and stops on the doorstep and when
 
 test "she stops on a cache, even under him" {
   var shown = first_turn()
-  _ = press(edit shown, "kkkk")
+  _ = type_keys(edit shown, "kkkk")
   expect expect_scurry(edit shown, "L", steps: 3, turns_left: 93)
     .contains("Coax him off these seeds with a draft or a drip.")
   expect shown.game.vole == Cache.south_east.cell
@@ -62,27 +63,27 @@ test "she stops on a cache, even under him" {
 
 test "going south, she crosses the doorstep into the nest" {
   var shown = first_turn()
-  _ = press(edit shown, "kkk")
+  _ = type_keys(edit shown, "kkk")
   _ = expect_scurry(edit shown, each("J", "S", shift_down), steps: 3, turns_left: 94)
   expect shown.game.vole == den.nest
 }
 
 test "she can scurry through a plan, and a new week stops her and is crossed off" {
   var shown = first_turn()
-  _ = press(edit shown, "p2fpKKL .....l")
+  _ = type_keys(edit shown, "p2fpKKL .....l")
   expect expect_scurry(edit shown, "J", steps: 3, turns_left: 71).contains("Space digs up a seed.")
-  _ = press(edit shown, " ".repeat(6))
+  _ = type_keys(edit shown, " ".repeat(6))
   at_crack = expect_scurry(edit shown, "J", steps: 3, turns_left: 62)
   expect at_crack.contains("Space plugs this crack.")
   expect plan_line(at_crack) == "Plan: wait for the new week."
-  new_week = press(edit shown, ".".repeat(59) + "H")
+  new_week = type_keys(edit shown, ".".repeat(59) + "H")
   expect shown.game.turn == 100 and new_week.contains("Week 2 of 10")
   expect message(new_week) == "The weather turns to south wind." and plan_line(new_week) is none
 }
 
 test "starving, she stops after every step" {
   var shown = first_turn()
-  _ = press(edit shown, "kkkkk" + ".".repeat(58))
+  _ = type_keys(edit shown, "kkkkk" + ".".repeat(58))
   expect expect_scurry(edit shown, "H", steps: 4, turns_left: 33)
     .contains("You're starving. Find a seed.")
   _ = expect_scurry(edit shown, "H", steps: 1, turns_left: 32)
@@ -90,10 +91,7 @@ test "starving, she stops after every step" {
 
 test "shut in, she's told why she can't scurry out" {
   var shown = first_turn()
-  _ = press(
-    edit shown,
-    "{"k".repeat(16)}lll {"j".repeat(8)}h kk{"l".repeat(8)}  {"h".repeat(10)}{"j".repeat(10)}.",
-  )
+  _ = type_keys(edit shown, shut_in_by_his_back())
   expect shown.game.is_shut_in()
   expect message(expect_scurry(edit shown, "K", steps: 0, turns_left: 37))
     == "He's lying across the door of your nest."
@@ -106,14 +104,14 @@ test "old news and an old refusal don't stop her" {
 
 test "she doesn't scurry in the plan, and asleep she only wakes" {
   var shown = first_turn()
-  expect press(edit shown, "pK{shift_up}p").contains("in 100 turns")
+  expect type_keys(edit shown, "pK{shift_up}p").contains("in 100 turns")
   expect shown.game.vole == den.nest
-  expect message(press(edit shown, "zK")) == "You wake up." and shown.game.vole == den.nest
+  expect message(type_keys(edit shown, "zK")) == "You wake up." and shown.game.vole == den.nest
 }
 
 test "wherever a walking key doesn't walk, a scurrying key does just what it does" {
   var start = App.new(1)
-  _ = press(
+  _ = type_keys(
     edit start,
     each("", " k?", " kq", " kp23", " kp2?", " kp2q", " z", " k{".".repeat(100)}"),
   )
@@ -134,10 +132,10 @@ fn expect_as_walking_keys(start: App) {
     ("h", ["H", "A", shift_left]),
   ] {
     var walked = copy start
-    screen = press(edit walked, walking)
+    screen = type_keys(edit walked, walking)
     for key in scurrying {
       var shown = copy start
-      expect press(edit shown, key) == screen and shown == walked and shown.game == start.game
+      expect type_keys(edit shown, key) == screen and shown == walked and shown.game == start.game
     }
   }
 }
@@ -163,7 +161,7 @@ pub fn can_get_clear(state: Game) -> Bool {
 test "she stops in time for a stir that began on her way, where walking on would squash her" {
   expect screen_after("kkkk" + "h".repeat(12)).contains("He comes down on you!")
   var shown = first_turn()
-  _ = press(edit shown, "kkkk")
+  _ = type_keys(edit shown, "kkkk")
   screen = expect_scurry(edit shown, "H", steps: 11, turns_left: 85)
   expect screen.contains("Moves in 1") and screen.contains("!!") and message(screen) == not_that_way
   expect shown.game.body.bruises == 0 and can_get_clear(shown.game)
@@ -171,9 +169,9 @@ test "she stops in time for a stir that began on her way, where walking on would
 
 test "she isn't left on the marks with no time to get off them" {
   var shown = first_turn()
-  expect press(edit shown, "LKjjjLHKLHKJ").contains("He'll be on top of you in 2 turns.")
+  expect type_keys(edit shown, "LKjjjLHKLHKJ").contains("He'll be on top of you in 2 turns.")
   expect shown.game.body.bruises == 0 and can_get_clear(shown.game)
-  _ = press(edit shown, "j")
+  _ = type_keys(edit shown, "j")
   expect not can_get_clear(shown.game)
 }
 
@@ -184,7 +182,7 @@ test "marks that were on the screen as she set out stop her at the same place" {
 
 test "however often she tries to scurry under him she's told no, but she can still walk there" {
   var shown = first_turn()
-  _ = press(edit shown, "kkkk")
+  _ = type_keys(edit shown, "kkkk")
   for (key, steps) in [("H", 11), ("H", 0), ("K", 0)] {
     screen = expect_scurry(edit shown, key, steps, turns_left: 85)
     expect shown.game.body.bruises == 0
@@ -197,13 +195,13 @@ test "however often she tries to scurry under him she's told no, but she can sti
 
 test "once the winter is over, scurrying toward his marks does just what walking does" {
   var shown = first_turn()
-  _ = press(edit shown, "kkkkH")
+  _ = type_keys(edit shown, "kkkkH")
   expect_as_walking_keys(app.showing(game.with_body(shown.game, Body { warmth: 0 }), ""))
 }
 
 test "she scurries over marks while there's time" {
   var shown = first_turn()
-  expect press(edit shown, "KH").contains("Moves in 2")
+  expect type_keys(edit shown, "KH").contains("Moves in 2")
   expect shown.game.bear.threatens(shown.game.vole.toward(:south))
   expect message(expect_scurry(edit shown, "J", steps: 2, turns_left: 76))
     == "He has moved off some of your seeds!"
@@ -214,7 +212,7 @@ const door_warning = "He's about to lie across your door."
 
 test "she stops as he starts to stir toward her door, but not if she sets out during that stir" {
   var shown = first_turn()
-  expect press(edit shown, "KtKjKL JK  Jt kH").contains("south wind in 53 turns")
+  expect type_keys(edit shown, "KtKjKL JK  Jt kH").contains("south wind in 53 turns")
   screen = expect_scurry(edit shown, "J", steps: 7, turns_left: 46)
   expect screen.contains(door_warning) and screen.contains("Moves in 5") and message(screen) == ""
   expect screen.contains("Will block your door!")
@@ -224,7 +222,7 @@ test "she stops as he starts to stir toward her door, but not if she sets out du
 
 test "she stops for that stir even if it starts on her first step" {
   var shown = first_turn()
-  expect press(edit shown, "KHlt").contains("south wind in 76 turns")
+  expect type_keys(edit shown, "KHlt").contains("south wind in 76 turns")
   expect expect_scurry(edit shown, "J", steps: 1, turns_left: 75).contains(door_warning)
 }
 
@@ -282,7 +280,7 @@ fn each_moment(number: u32, see: fn(App)) {
   shown.mode = :awake
   while shown.game.outcome() is none {
     see(shown)
-    if rng.below(20) == 0 { _ = press(edit shown, "p{rng.below(8) + 1}fp") }
+    if rng.below(20) == 0 { _ = type_keys(edit shown, "p{rng.below(8) + 1}fp") }
     shown.act(player.choose(shown.game))
     shown.mode = :awake
   }

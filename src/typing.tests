@@ -1,13 +1,12 @@
 // Arrows that a slow link breaks into pieces, and the keys that look like those pieces.
 import extra/term_ui as ui
 import ./app { App }
-import ./planning { first_turn, press }
-import ./view
+import ./helpers/keyboard { first_turn, render, type_keys }
 
 // She's on his belly, where a step can be taken in any direction.
 fn in_the_open() -> App {
   var shown = first_turn()
-  _ = press(edit shown, "k".repeat(8))
+  _ = type_keys(edit shown, "k".repeat(8))
   shown
 }
 
@@ -26,13 +25,13 @@ fn splits(whole: Str) -> List<List<Text>> {
 test "wherever any arrow is broken, and whatever is on the screen, it changes nothing in the den" {
   set_time_limit(120s)
   var start = in_the_open()
-  _ = press(edit start, each("", "?", "q", "p"))
+  _ = type_keys(edit start, each("", "?", "q", "p"))
   opening = "\x1b" + each("[", "O") + each("", "2", "1;2")
   for letter in "ABCDabcd".chars {
     for pieces in splits("{opening}{letter}") {
-      // Each press ends as a long pause does, so what's been sent so far is read as it stands.
+      // Each call ends as a long pause does, so what's been sent so far is read as it stands.
       var shown = copy start
-      for piece in pieces { _ = press(edit shown, piece) }
+      for piece in pieces { _ = type_keys(edit shown, piece) }
       expect shown.game == start.game
     }
   }
@@ -40,16 +39,16 @@ test "wherever any arrow is broken, and whatever is on the screen, it changes no
 
 test "the last letter of a broken arrow doesn't close a page, or wake her" {
   var shown = first_turn()
-  before = press(edit shown, each("?", "kq", "z"))
-  _ = press(edit shown, each("\x1b[", "\x1bO", "\x1b[1;2"))
-  expect press(edit shown, each("A", "B", "C", "D", "a", "b", "c", "d")) == before
+  before = type_keys(edit shown, each("?", "kq", "z"))
+  _ = type_keys(edit shown, each("\x1b[", "\x1bO", "\x1b[1;2"))
+  expect type_keys(edit shown, each("A", "B", "C", "D", "a", "b", "c", "d")) == before
 }
 
 test "an arrow is lost even if it began while the terminal was too small" {
   var shown = in_the_open(), session = ui.Session.new((40, 10))
   session.send_keys("\x1b[")
-  _ = session.render((edit provider) => with ui.View = edit provider { view.show(edit shown) })
-  _ = press(edit shown, "A")
+  _ = render(edit session, edit shown)
+  _ = type_keys(edit shown, "A")
   expect shown.game == in_the_open().game
 }
 
@@ -73,10 +72,10 @@ test "just those letters are ignored, and every other key does what it always do
     for third in ["A", "d", "S", "h", "\x1b[1;2D"] {
       var shown = copy start, expected = copy start, sent = ""
       for key in [first[..], second, third] {
-        _ = press(edit shown, key)
+        _ = type_keys(edit shown, key)
 
         // x does nothing, but comes between each key and the next.
-        if not is_ignored(sent, key) { _ = press(edit expected, "x" + key) }
+        if not is_ignored(sent, key) { _ = type_keys(edit expected, "x" + key) }
         sent.add(key)
       }
 

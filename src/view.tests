@@ -1,37 +1,14 @@
-// A Session runs the view with no terminal.
-
 import ./body { Body }
 import ./comfort
 import ./den
 import ./game { Game }
+import ./helpers/keyboard { game_after, render, screen_after, shut_in_by_his_back, type_keys }
 import ./robot { Robot }
 import ./seeds { Cache }
-
-fn render(edit session: ui.Session, edit app: App) -> Text {
-  session.render((edit provider) => with ui.View = edit provider { show(edit app) }).text()
-}
-
-// Types these keys, and returns the text on the screen.
-fn type_keys(edit app: App, keys: Str) -> Text {
-  var session = ui.Session.new((80, 24))
-  session.send_keys(keys)
-  render(edit session, edit app)
-}
-
-fn screen_after(keys: Str) -> Text {
-  var app = App.new(1)
-  type_keys(edit app, " " + keys)
-}
 
 test "arrows, hjkl and wasd all walk" {
   screen = screen_after(each("\x1b[A\x1b[D\x1b[D\x1b[C", "khhl", "waad"))
   expect screen.contains("~@==") and screen.contains("()")
-}
-
-fn game_after(keys: Str) -> Game {
-  var app = App.new(1)
-  _ = type_keys(edit app, " " + keys)
-  app.game
 }
 
 test "each key does what the README says" {
@@ -118,7 +95,7 @@ test "she sleeps on by the clock, until a key wakes her without taking a turn" {
 
   expect app.game.turn == 10 and app.game.body.belly == 290
   session.send_keys("k")
-  expect render(edit session, edit app).contains("You wake up.")
+  expect render(edit session, edit app).text().contains("You wake up.")
   session.advance(1s)
   _ = render(edit session, edit app)
   expect app.game.turn == 10 and app.game.vole == den.nest
@@ -147,7 +124,7 @@ fn hold_z(edit app: App, repeats: Int, pause: Duration) -> Text {
     session.advance(pause)
   }
 
-  render(edit session, edit app)
+  render(edit session, edit app).text()
 }
 
 test "holding z down for five seconds doesn't freeze her" {
@@ -331,7 +308,7 @@ test "the question about quitting is shown, and no time passes behind it or the 
   var app = App.new(1), session = ui.Session.new((80, 24))
   session.send_keys(each(" k", " z") + keys)
   for _ in 0..5 {
-    expect render(edit session, edit app).contains(shown) and app.game.turn == 1
+    expect render(edit session, edit app).text().contains(shown) and app.game.turn == 1
     session.advance(sleeping_turn)
   }
 }
@@ -340,9 +317,9 @@ test "a screen that's too small asks before quitting, and she can stay" {
   var app = App.new(1), session = ui.Session.new((40, 10))
   app.act(:wait)
   session.send_keys("q")
-  expect render(edit session, edit app).contains("This winter won't be saved.")
+  expect render(edit session, edit app).text().contains("This winter won't be saved.")
   session.send_keys(" ")
-  expect render(edit session, edit app).contains("The bear needs 80 columns")
+  expect render(edit session, edit app).text().contains("The bear needs 80 columns")
   expect app.game.turn == 1 and not session.has_quit()
 }
 
@@ -384,11 +361,6 @@ test "she can't scurry while the screen is too small" {
   session.send_keys(each("K", "\x1b[1;2A"))
   _ = render(edit session, edit app)
   expect app.game == Game.new(1)
-}
-
-// These keys move the moss in winter 1 so that he comes down across the door just behind her.
-fn shut_in_by_his_back() -> Text {
-  "{"k".repeat(16)}lll {"j".repeat(8)}h kk{"l".repeat(8)}  {"h".repeat(10)}{"j".repeat(10)}."
 }
 
 test "shut in by his back, she can get out by pressing t" {
