@@ -6,45 +6,22 @@ import ./cracks { Crack }
 import ./den { Cell }
 import ./game { Game }
 import ./helpers/keyboard { first_turn, screen_after, shut_in_by_his_back, type_keys }
+import ./helpers/reading { message, panel, plan_line }
 import ./posture { Posture }
 import ./robot { Robot }
 import ./words
 
-// The lines beside the map, without the blank ones.
-fn panel(screen: Str) -> List<Text> {
-  screen.lines()[1..=den.rows]
-    .map(line => columns(line, den.columns * 2 + 1, 80))
-    .filter(line => line != "")
-}
-
-fn columns(line: Str, from: Int, to: Int) -> Text {
-  var found = ""
-  for at, letter in line.char_list() {
-    if from <= at < to { found.push_char(letter) }
-  }
-
-  found
-}
+fn panel_without_blanks(screen: Str) -> List<Text> { panel(screen).filter(line => line != "") }
 
 fn steps(screen: Str) -> List<Text> {
-  lines = panel(screen)
+  lines = panel_without_blanks(screen)
   lines[1..lines.size - 3].filter(line => line != "None yet")
 }
 
 // The moves, the seeds uncovered and the door, as in "1, 12, clear".
 fn figures(screen: Str) -> Text {
-  [moves, seeds, door] = panel(screen).last_items(3) else panic("the panel is empty")
+  [moves, seeds, door] = panel_without_blanks(screen).last_items(3) else panic("the panel is empty")
   "{moves.trim_prefix("Moves ")}, {seeds.trim_prefix("Seeds uncovered ")}, {door.trim_prefix("Door ")}"
-}
-
-// The first line under the map.
-pub fn message(screen: Str) -> Text { screen.lines()[1 + den.rows] }
-
-// The line under the map that's about her plan, if there is one.
-pub fn plan_line(screen: Str) -> Text? {
-  screen.lines()[1 + den.rows..]
-    .first_where(line => line.starts_with("Plan") or line.starts_with("Your plan"))
-    .map(line => copy line)
 }
 
 fn planned_posture(shown: App) -> Posture { shown.plan.foresee(shown.game).bear.posture }

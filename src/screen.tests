@@ -1,8 +1,7 @@
 // Reads the screen as a player would, at each turn of some very different winters, and compares it
 // with the state of the game. What a symbol means is read from the help page.
 import colors { ColorSupport }
-import extra/term_ui as ui
-import extra/tui { Style }
+import extra/tui
 import ./app { App }
 import ./bear
 import ./body { Body }
@@ -10,40 +9,12 @@ import ./comfort { Nuisance }
 import ./cracks { Crack }
 import ./den { Cell }
 import ./game { Action, Game }
-import ./helpers/keyboard { render }
+import ./helpers/reading { Look, Screen, from_column, messages, panel }
+import ./helpers/turns { after }
 import ./palette
 import ./robot { Robot }
 import ./seeds { Cache }
 import ./words
-
-type Screen { characters: List<List<(Char, Style)>> }
-
-fn Screen.of(edit shown: App) -> Screen {
-  var session = ui.Session.new((80, 24))
-  frame = render(edit session, edit shown)
-  Screen {
-    characters: frame.runs()
-      .map(runs => runs.flat_map(run => run.text.char_list().map(letter => (letter, run.style)))),
-  }
-}
-
-fn Screen.text(self, row: Int, from: Int = 0, to: Int = 80) -> Text {
-  var found = ""
-  for (letter, _) in @characters[row].first_items(to)[min(from, @characters[row].size)..] {
-    found.push_char(letter)
-  }
-
-  found
-}
-
-data Look { glyph: Text, style: Style }
-
-fn Screen.look(self, column: Int, row: Int) -> Look {
-  Look { glyph: @text(row, column, column + 2), style: @characters[row][column].1 }
-}
-
-// The map starts on the second line.
-fn Screen.look_at(self, cell: Cell) -> Look { @look(cell.column * 2, cell.row + 1) }
 
 data Legend {
   vole: Look,
@@ -74,8 +45,8 @@ fn Legend.read() -> Legend {
 }
 
 fn Screen.sample(self, meaning: Str) -> Look {
-  for row in 0..24 {
-    if @text(row, from: 4).starts_with(meaning) { return @look(1, row) }
+  for row, line in @text.lines() {
+    if from_column(line, 4).starts_with(meaning) { return @look(1, row) }
   }
 
   panic("the help doesn't explain {meaning}")
@@ -126,7 +97,7 @@ test "with no colors, a draft on his leg doesn't look like the same draft on the
 test "the help explains drafts, splashes and itches as the map draws them, and the less plain keys" {
   var shown = App.new(0)
   page = Screen.of(edit shown)
-  lines = List.filled_by(24, row => page.text(row))
+  lines = page.text.lines()
   for explanation in [
     "≈≈ ~~ ~  a draft, or ≈░ ~░ -░ on his fur",
     "', a splash from a drip, or ,░ on his fur",
@@ -215,13 +186,8 @@ fn plain_glyphs(state: Game, cell: Cell, nuisances: [Nuisance]) -> List<Str> {
   if cell == den.doorstep { ["=="] } else { ["  "] }
 }
 
-// The panel is to the right of the map.
-fn Screen.panel(self) -> List<Text> {
-  List.filled_by(den.rows, row => @text(row + 1, from: den.columns * 2 + 1).trim())
-}
-
 fn check_panel(screen: Screen, state: Game) {
-  lines = screen.panel()
+  lines = panel(screen.text).map(line => line.trim())
   warming = body.warming(state.vole, state.bear.posture, state.nuisances())
   expect lines[1].starts_with("Warm") and lines[1].cut_last(' ').1?.to_int() == warming
   expect is_near_to(lines[1].count("█"), state.body.warmth, 100)
@@ -250,18 +216,13 @@ fn is_near_to(blocks: Int, value: Int, most: Int) -> Bool {
 fn check_calendar(screen: Screen, state: Game) {
   titles = state.winter.by_week.map(week => week.title) + ["spring"]
   week = state.turn / 100
-  expect screen.text(0).contains(
+  expect screen.text.lines()[0].contains(
     "Week {week + 1} of 10: {titles[week]}   Forecast: {titles[week + 1]} in {100 - state.turn % 100} turn"
   )
 }
 
-// The lines below the map, joined into one.
-fn Screen.messages(self) -> Text {
-  List.filled_by(4, row => @text(den.rows + 1 + row)).join(" ")
-}
-
 fn check_warnings(screen: Screen, state: Game) {
-  said = screen.messages()
+  said = messages(screen.text)
   is_in_his_way = screen.look_at(state.vole).glyph == "@!"
   is_cold = state.body.warmth < 34
   is_starving = state.body.belly < 100
@@ -295,15 +256,9 @@ fn check_warnings(screen: Screen, state: Game) {
 
 fn can_play(state: Game, action: Action) -> Bool { after(state, action) is not none }
 
-fn after(state: Game, action: Action) -> Game? {
-  var next = state
-  next.play(action) catch _ { return none }
-  next
-}
-
 // The hint says what space would do.
 fn check_hint(screen: Screen, state: Game) {
-  said = screen.messages()
+  said = messages(screen.text)
   worked = after(state, :work) else state
   expect said.contains("Space digs") == (worked.seeds.buried != state.seeds.buried)
   expect said.contains("Space pulls") == (worked.moss.is_carried and not state.moss.is_carried)
@@ -315,7 +270,7 @@ fn check_hint(screen: Screen, state: Game) {
 }
 
 fn check_news(screen: Screen, before: Game, state: Game) {
-  said = screen.messages()
+  said = messages(screen.text)
   expect said.contains("He comes down on you!")
     == (not before.bear.covers(state.vole) and state.bear.covers(state.vole))
   expect said.contains("You dig up a seed")
@@ -341,7 +296,7 @@ fn check_news(screen: Screen, before: Game, state: Game) {
 
 fn check_ending(screen: Screen, state: Game) {
   week = min(state.turn / 100 + 1, 10)
-  expect screen.messages().contains(match state.outcome() else panic("it isn't over") {
+  expect messages(screen.text).contains(match state.outcome() else panic("it isn't over") {
     :spring => "You saved {state.seeds.pantry + state.seeds.cheeks} seed"
     :frozen => "You froze in week {week},"
     :starved => "You starved in week {week}."
@@ -390,7 +345,8 @@ test "the screen tells the truth" {
 fn warns_of_door(start: App) -> Bool {
   var shown = copy start
   screen = Screen.of(edit shown)
-  screen.messages().contains("lie across your door") or screen.panel().has("Will block your door!")
+  messages(screen.text).contains("lie across your door")
+    or panel(screen.text).has("Will block your door!")
 }
 
 test "at each turn of every stir toward her door she's told of it, whatever else is wrong" {
@@ -500,12 +456,12 @@ fn check_plan(screen: Screen, played: Game, moves: Int, legend: Legend) {
 
   check_map(screen, played, legend, den.cells.filter(cell => not labeled.has(cell)))
   uncovered = Cache.all.filter(cache => not played.bear.covers(cache.cell))
-  expect screen.panel().filter(line => line != "").last_items(3) == [
+  expect panel(screen.text).filter(line => line != "").last_items(3) == [
     "Moves {moves}",
     "Seeds uncovered {uncovered.sum(cache => played.seeds.left_in(cache))}",
     if played.is_door_blocked() { "Door blocked" } else { "Door clear" },
   ]
-  expect not List.filled_by(24, row => screen.text(row)).any(line => line.contains("…"))
+  expect not screen.text.contains("…")
 }
 
 // Opens the plan, adds a move at this crack and then the new week if they're allowed, and checks

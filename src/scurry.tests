@@ -1,5 +1,5 @@
 import ./bear
-import ./scurrying
+import ./helpers/turns
 
 test "at each turn of every stir, a step is too late just if no walk could then get her clear" {
   set_time_limit(120s)
@@ -11,8 +11,7 @@ test "at each turn of every stir, a step is too late just if no walk could then 
       state = game.standing_with(sleeper, cell.toward(way, -1))
       var next = copy state
       next.play(:walk(way))
-      expect is_too_late(state, cell)
-        == (next.body.bruises > 0 or not scurrying.can_get_clear(next))
+      expect is_too_late(state, cell) == (next.body.bruises > 0 or not turns.can_get_clear(next))
     }
   }
 }

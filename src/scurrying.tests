@@ -6,7 +6,8 @@ import ./body { Body }
 import ./den { Direction }
 import ./game { Game }
 import ./helpers/keyboard { first_turn, screen_after, shut_in_by_his_back, type_keys }
-import ./planning { message, plan_line }
+import ./helpers/reading { message, plan_line }
+import ./helpers/turns { after, can_get_clear }
 import ./robot { Robot }
 import ./seeds { Cache }
 import ./words
@@ -147,17 +148,6 @@ test "other modified keys are still ignored" {
   expect screen_after(before + key) == screen_after(before)
 }
 
-// Whether some way of walking gets her through his stir unhurt. However cold or hungry
-// she is, only the time that it takes counts.
-pub fn can_get_clear(state: Game) -> Bool {
-  if not state.bear.threatens(state.vole) { return true }
-  Direction.all.any(way => {
-    var next = game.refreshed(state)
-    next.play(:walk(way)) catch _ { return false }
-    next.body.bruises == 0 and can_get_clear(next)
-  })
-}
-
 test "she stops in time for a stir that began on her way, where walking on would squash her" {
   expect screen_after("kkkk" + "h".repeat(12)).contains("He comes down on you!")
   var shown = first_turn()
@@ -227,12 +217,6 @@ test "she stops for that stir even if it starts on her first step" {
 }
 
 type Stop = refusal | news | cache | moss | doorstep | door | cold | hunger | marks
-
-fn after(state: Game, action: game.Action) -> Game? {
-  var next = state
-  next.play(action) catch _ { return none }
-  next
-}
 
 fn would_move_moss(state: Game) -> Bool {
   after(state, :work) is some(worked) and worked.moss != state.moss

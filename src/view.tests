@@ -3,6 +3,7 @@ import ./comfort
 import ./den
 import ./game { Game }
 import ./helpers/keyboard { game_after, render, screen_after, shut_in_by_his_back, type_keys }
+import ./helpers/reading { message }
 import ./robot { Robot }
 import ./seeds { Cache }
 
@@ -28,7 +29,7 @@ test "each key does what the README says" {
   expect game_after(there + keys) == expected
 }
 
-fn message_after(keys: Str) -> Text { screen_after(keys).lines()[1 + den.rows] }
+fn message_after(keys: Str) -> Text { message(screen_after(keys)) }
 
 test message_after {
   "j"        => "The earth is frozen hard."
