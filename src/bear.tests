@@ -24,13 +24,7 @@ fn can_escape(sleeper: Bear, from: Cell, steps: Int) -> Bool {
 }
 
 test "wherever he moves, a vole can get clear with a turn to spare" {
-  from = Posture {
-    pose: each(posture.Pose.all),
-    faces_east: each(false, true),
-    across: each(-1..=1),
-    down: each(-1..=1),
-  }
-
+  from = posture.any_posture()
   for to in from.neighbors().filter(to => from.fits() and to.fits()) {
     sleeper = Bear { posture: from, stir: Stir { to, turns_left: stir_turns } }
     expect den.cells.all(cell => can_escape(sleeper, cell, stir_turns - 1))

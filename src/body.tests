@@ -20,13 +20,7 @@ test "drafts and drips chill her, and tickling doesn't" {
 }
 
 test "only the nest shelters her, and she stays warm there just when he's within three cells" {
-  lying = Posture {
-    pose: each(posture.Pose.all),
-    faces_east: each(false, true),
-    across: each(-1..=1),
-    down: each(-1..=1),
-  }
-
+  lying = posture.any_posture()
   fur = den.cells.filter(cell => lying.covers(cell))
   for cell in den.cells.filter(cell => den.is_open(cell)) {
     distance = fur.map(other => other.distance(cell)).min() else panic("he covers nothing")

@@ -10,20 +10,18 @@ import ./helpers/keyboard { render }
 import ./robot { Robot }
 import ./weather { Weather, Winter }
 
-fn play_winter(number: Int, moves_moss: Bool) -> Game {
-  var state = Game.new(u32(number)), player = Robot { moves_moss }
-  while state.outcome() is none { state.play(player.choose(state)) }
-  state
+fn end_of_winter(number: Int, moves_moss: Bool) -> Game {
+  robot.play_winter(number, Robot { moves_moss }, (edit _shown) => {}).game
 }
 
 test "a vole who moves moss sees most springs, and heeding the marks keeps her unhurt" {
-  ends = List.filled_by(40, number => play_winter(number, moves_moss: true))
+  ends = List.filled_by(40, number => end_of_winter(number, moves_moss: true))
   expect ends.count(end => end.outcome() == :spring) >= 30
   expect ends.all(end => end.body.bruises == 0)
 }
 
 test "a vole who only waits for the weather to move him starves" {
-  expect play_winter(each(0..40), moves_moss: false).outcome() == :starved
+  expect end_of_winter(each(0..40), moves_moss: false).outcome() == :starved
 }
 
 // Lets the robot play from the last of these moments to the end, and adds each new one.

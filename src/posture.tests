@@ -1,4 +1,5 @@
-fn any_posture() -> Posture {
+// The test that calls this runs once for every posture, whether or not it fits.
+pub fn any_posture() -> Posture {
   Posture {
     pose: each(Pose.all),
     faces_east: each(false, true),

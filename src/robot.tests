@@ -1,4 +1,5 @@
 // A simple player for tests, who can predict the bear.
+import ./app { App }
 import ./coaxing { Situation }
 import ./comfort
 import ./cracks { Crack }
@@ -9,6 +10,26 @@ import ./seeds { Cache }
 import ./weather
 
 pub data Robot { moves_moss: Bool = true, heeds_marks: Bool = true, is_warming_up: Bool = false }
+
+// Lets the robot play a winter, and passes on each moment before it acts, with her up and the help
+// closed. Returns how the winter ended.
+pub fn play_winter(number: Int, take player: Robot, see: fn(edit App)) -> App {
+  var shown = App.new(u32(number))
+  while shown.game.outcome() is none {
+    shown.mode = :awake
+    see(edit shown)
+    shown.act(player.choose(shown.game))
+  }
+
+  shown
+}
+
+// Returns the moments of that winter, in order.
+pub fn moments(number: Int, player: Robot) -> List<App> {
+  var found = List<App>()
+  _ = play_winter(number, player, (edit shown) => found.push(shown))
+  found
+}
 
 pub fn steps(from: Cell, to: Cell) -> Int {
   (from.column - to.column).abs() + (from.row - to.row).abs()

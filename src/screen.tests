@@ -307,27 +307,17 @@ fn check_ending(screen: Screen, state: Game) {
     == if state.outcome() == :spring { :green } else { :red }
 }
 
-// Plays a winter carelessly, so that she gets into trouble, and passes on each moment of it.
-// Returns how it ended.
-fn watch(number: Int, see: fn(edit App)) -> App {
-  var shown = App.new(u32(number)), player = Robot { moves_moss: number < 6, heeds_marks: false }
-  while shown.game.outcome() is none {
-    shown.mode = :awake
-    see(edit shown)
-    shown.act(player.choose(shown.game))
-  }
-
-  shown
-}
-
 const winters = 8
+
+// She ignores the marks, and in the last two winters the moss too, so that she gets into trouble.
+fn careless(number: Int) -> Robot { Robot { moves_moss: number < 6, heeds_marks: false } }
 
 test "the screen tells the truth" {
   set_time_limit(120s)
   legend = Legend.read()
   number = each(0..winters)
   var before = Game.new(u32(number))
-  var ended = watch(number, (edit shown) => {
+  var ended = robot.play_winter(number, careless(number), (edit shown) => {
     screen = Screen.of(edit shown)
     check_map(screen, shown.game, legend, den.cells)
     check_panel(screen, shown.game)
@@ -379,23 +369,21 @@ test "whether she walks, scurries or sleeps, she has been told before he blocks 
   set_time_limit(120s)
   var blockings = 0
   for number in 0..winters {
-    _ = watch(number, (edit shown) => {
+    for shown in robot.moments(number, careless(number)) {
       if not shown.game.is_door_blocked()
           and next_choices(shown).any(it => it.game.is_door_blocked()) {
         expect warns_of_door(shown)
         blockings += 1
       }
-    })
+    }
   }
 
   expect blockings > 0
 }
 
 fn is_ever(is_so: fn(Game) -> Bool) -> Bool {
-  var is_seen = false
   for number in 0..winters {
-    _ = watch(number, (edit shown) => if is_so(shown.game) { is_seen = true })
-    if is_seen { return true }
+    if robot.moments(number, careless(number)).any(shown => is_so(shown.game)) { return true }
   }
 
   false
@@ -488,9 +476,10 @@ fn check_planning(start: App, crack: Crack, legend: Legend) {
 test "the plan shows the den as it is once she has carried it out" {
   set_time_limit(120s)
   legend = Legend.read()
-  _ = watch(each(0..winters), (edit shown) => if shown.game.turn % 5 == 0 {
+  number = each(0..winters)
+  for shown in robot.moments(number, careless(number)).filter(it => it.game.turn % 5 == 0) {
     check_planning(shown, numbered[shown.game.turn % 8], legend)
-  })
+  }
 }
 
 test "under a crack in the roof, both she and its number are on the plan" {

@@ -258,32 +258,30 @@ fn walk_until_stopped(edit shown: App, way: Direction) -> List<Stop> {
   }
 }
 
-// Plays a winter carelessly, with some planning, and passes on each moment of it.
-fn each_moment(number: u32, see: fn(App)) {
-  var shown = App.new(number), player = Robot { heeds_marks: false }, rng = random.new(number)
-  shown.mode = :awake
-  while shown.game.outcome() is none {
-    see(shown)
+// Returns the moments of a winter that's played carelessly, with some planning.
+fn careless_moments(number: Int) -> List<App> {
+  var found = List<App>(), rng = random.new(u32(number))
+  _ = robot.play_winter(number, Robot { heeds_marks: false }, (edit shown) => {
+    found.push(shown)
     if rng.below(20) == 0 { _ = type_keys(edit shown, "p{rng.below(8) + 1}fp") }
-    shown.act(player.choose(shown.game))
-    shown.mode = :awake
-  }
+  })
+
+  found
 }
 
 test "a scurry leaves everything as single steps would, and stops just where the rules say" {
   set_time_limit(120s)
   var sole_reasons = Set<Stop>()
   for number in 0..8 {
-    each_moment(
-      u32(number),
-      start => for way in Direction.all {
+    for start in careless_moments(number) {
+      for way in Direction.all {
         var scurried = copy start, walked = copy start
         scurried.scurry(way)
         reasons = walk_until_stopped(edit walked, way)
         if reasons is [reason] { sole_reasons.add(reason) }
         expect scurried == if reasons == [:marks] { app.told(walked, not_that_way) } else { walked }
-      },
-    )
+      }
+    }
   }
 
   // If the balance changes and this fails, play other winters.
@@ -304,7 +302,7 @@ fn expect_no_harm(start: App) {
 
 test "through careless winters, no scurry bruises her or leaves her without time to get clear" {
   set_time_limit(120s)
-  each_moment(u32(each(0..8)), start => expect_no_harm(start))
+  for start in careless_moments(each(0..8)) { expect_no_harm(start) }
 }
 
 test "nor does one from any mark or any cell beside one, at any turn of a stir" (pick: u16) {

@@ -211,11 +211,10 @@ fn slept_until_danger(start: Game) -> Game {
 
 // Returns the moments of a winter at which she comes home.
 fn homecomings(number: Int) -> List<App> {
-  var app = App.new(u32(number)), player = Robot {}, found = List<App>()
-  while app.game.outcome() is none {
-    was_out = app.game.vole != den.nest
-    app.act(player.choose(app.game))
-    if was_out and app.game.vole == den.nest { found.push(app) }
+  var found = List<App>(), was_out = false
+  for shown in robot.moments(number, Robot {}) {
+    if was_out and shown.game.vole == den.nest { found.push(shown) }
+    was_out = shown.game.vole != den.nest
   }
 
   found

@@ -32,11 +32,7 @@ fn check_complaints(state: Game) {
 }
 
 test "all through a winter, he complains of just what bothers him, from the worst down" {
-  var state = Game.new(each(0, 1)), player = Robot {}
-  while state.outcome() is none {
-    check_complaints(state)
-    state.play(player.choose(state))
-  }
+  for shown in robot.moments(each(0, 1), Robot {}) { check_complaints(shown.game) }
 }
 
 test "his soreness takes its place among his complaints, by its size, until he's off the door" {
@@ -67,11 +63,8 @@ test "she's advised to plan until she has dug a seed, and then to sleep, while t
 // Plays some winters carelessly, and returns the first moment that's wanted.
 fn first_moment(is_wanted: fn(Game) -> Bool) -> Game {
   for number in 0..40 {
-    var state = Game.new(u32(number)), player = Robot { heeds_marks: false }
-    while state.outcome() is none {
-      if is_wanted(state) { return state }
-      state.play(player.choose(state))
-    }
+    moments = robot.moments(number, Robot { heeds_marks: false })
+    if moments.first_where(shown => is_wanted(shown.game)) is some(found) { return found.game }
   }
 
   panic("it never happens")
