@@ -1,4 +1,4 @@
-import ./coaxing
+import ./helpers/situations
 
 test "he stirs for five turns, and then takes the posture that he showed, come what may" {
   from = Posture { pose: :sprawled, across: 1 }
@@ -34,7 +34,7 @@ test "wherever he moves, a vole can get clear with a turn to spare" {
 // He lies in each way that fits, and is at each turn of each stir that he can make from there.
 pub fn every_stir() -> List<Bear> {
   var found = List<Bear>()
-  for from in coaxing.fitting_postures() {
+  for from in situations.fitting_postures() {
     for to in from.neighbors().filter(to => to.fits()) {
       for turns_left in 1..=stir_turns {
         found.push(Bear { posture: from, stir: Stir { to, turns_left } })
@@ -47,6 +47,6 @@ pub fn every_stir() -> List<Bear> {
 
 // He lies across the door in each way that fits, and is still or at each turn of each stir.
 pub fn every_way_across_the_door() -> List<Bear> {
-  still = coaxing.fitting_postures().map(lying => Bear.new(lying))
+  still = situations.fitting_postures().map(lying => Bear.new(lying))
   (still + every_stir()).filter(sleeper => sleeper.covers(den.doorstep))
 }

@@ -1,4 +1,4 @@
-import ./coaxing
+import ./helpers/situations
 import ./cracks { Crack }
 
 fn on(part: Part, kind: Kind, strength: Strength) -> Nuisance {
@@ -51,7 +51,7 @@ test "curled up, he turns around if only that relieves him" {
 
 test "soreness counts in full against each posture that covers the doorstep, and no other" {
   nuisances = [on(:nose, :draft, 5)]
-  for lying in coaxing.fitting_postures() {
+  for lying in situations.fitting_postures() {
     expect discomfort(lying, nuisances, 70) - discomfort(lying, nuisances)
       == if lying.covers(den.doorstep) { 70 } else { 0 }
   }
@@ -96,7 +96,7 @@ test costs_on {
 }
 
 test "left in peace, each shuffle from the middle costs him 25, and so does being curled" {
-  for lying in coaxing.fitting_postures() {
+  for lying in situations.fitting_postures() {
     faults = [lying.across != 0, lying.down != 0, lying.pose is :curled].count(is_so => is_so)
     expect discomfort(lying, []) == 25 * faults
   }

@@ -1,6 +1,6 @@
-import ./coaxing { Situation }
-import ./errand { Errand, Planner }
-import ./robot
+import ./helpers/situations { Situation }
+import ./helpers/errand { Errand, Planner }
+import ./helpers/robot
 import ./words
 
 // Returns a new game in which she's in the nest and he's like this.
@@ -318,7 +318,7 @@ fn can_do(job: Errand, planner: Planner, from: Situation, start: Game) -> Bool {
 }
 
 fn situations_that_need(job: Errand, outside: Weather) -> List<Situation> {
-  found = coaxing.resting_situations(outside).keys().filter(it => it.lying.covers(job.cell()))
+  found = situations.resting_situations(outside).keys().filter(it => it.lying.covers(job.cell()))
   expect found.size > 100
   found
 }
@@ -362,8 +362,8 @@ test "however she's shut in, t gets him off the door in 40 turns, and she gets c
 
   // A stir that has only just begun holds him up the longest.
   sleepers = bear.every_way_across_the_door().filter(it => it.stir?.turns_left is none | some(5))
-  expect sleepers.size > 40 and coaxing.openings().size == 126
-  for open in coaxing.openings() {
+  expect sleepers.size > 40 and situations.openings().size == 126
+  for open in situations.openings() {
     moss = moss_leaving(open)
     expect sleepers.filter(it => not can_break_out(Game { ..start, bear: it, moss })) == []
   }
@@ -387,7 +387,7 @@ test "she can still break out if he itches, and the weather turns" (winter: u32,
   var start = Game {
     ..Game.new(winter),
     turn: plight.week * 100 - plight.turns_before,
-    moss: moss_leaving(coaxing.openings()[plight.opening]),
+    moss: moss_leaving(situations.openings()[plight.opening]),
   }
 
   for itch in plight.itches {
@@ -408,7 +408,7 @@ test "wherever she's freezing, what she's told is what would happen if she staye
       [Crack.north_east, :south_east, :west, :roof_west],
     )
   )
-  for lying in coaxing.fitting_postures() {
+  for lying in situations.fitting_postures() {
     for vole in den.cells.filter(cell => den.is_open(cell)) {
       var state = Game { ..start, bear: Bear.new(lying), moss, vole }
       said = words.warning(state) else panic("she isn't warned")
@@ -436,7 +436,7 @@ pub type AnyState {
 // Returns a game at the start of some week, with him, the moss and his itches in any state at all.
 pub fn in_any_state(chosen: AnyState) -> Game {
   sleepers = if chosen.is_still {
-    coaxing.fitting_postures().map(lying => Bear.new(lying))
+    situations.fitting_postures().map(lying => Bear.new(lying))
   } else {
     bear.every_stir()
   }
@@ -445,7 +445,7 @@ pub fn in_any_state(chosen: AnyState) -> Game {
     ..Game.new(chosen.winter),
     turn: chosen.week * 100,
     bear: sleepers[Int(chosen.sleeper) % sleepers.size],
-    moss: moss_leaving(coaxing.openings()[chosen.opening]),
+    moss: moss_leaving(situations.openings()[chosen.opening]),
   }
 
   for itch in chosen.itches {
@@ -509,7 +509,7 @@ pub fn as_the_week_ends(sleeper: Bear, vole: Cell) -> Game {
 pub fn itching_at_a_crack(outside: Weather, strength: comfort.Strength) -> List<(Game, Crack)> {
   var found = List<(Game, Crack)>()
   start = in_week_of(outside)
-  for from in coaxing.resting_situations(outside).keys() {
+  for from in situations.resting_situations(outside).keys() {
     for crack in from.workable() {
       for vole in den.cells.filter(cell => cell.distance(crack.cell) <= 1) {
         if from.lying.part_at(vole) is none | some(:back) { continue }

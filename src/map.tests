@@ -1,6 +1,6 @@
 import colors { ColorSupport }
 import ./bear { Bear }
-import ./coaxing
+import ./helpers/situations
 
 // Returns how his fur looks, and how the floor does, with this on every cell and however he lies.
 // It leaves out the cracks and caches, which have symbols of their own.
@@ -10,7 +10,7 @@ fn fur_and_floor(kind: comfort.Kind, strength: comfort.Strength) -> (List<Tile>,
     den.is_floor(cell) and seeds.cache_at(cell) is none and Crack.all.all(it => it.cell != cell)
   })
 
-  for lying in coaxing.fitting_postures() {
+  for lying in situations.fitting_postures() {
     state = game.at_home_with(Bear.new(lying))
     for cell in plain {
       edit seen = if lying.covers(cell) { fur } else { floor }

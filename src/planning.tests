@@ -8,7 +8,7 @@ import ./game { Game }
 import ./helpers/keyboard { first_turn, screen_after, shut_in_by_his_back, type_keys }
 import ./helpers/reading { message, panel, plan_line }
 import ./posture { Posture }
-import ./robot { Robot }
+import ./helpers/robot { Robot }
 import ./words
 
 fn panel_without_blanks(screen: Str) -> List<Text> { panel(screen).filter(line => line != "") }

@@ -12,7 +12,7 @@ import ./game { Action, Game }
 import ./helpers/reading { Look, Screen, from_column, messages, panel }
 import ./helpers/turns { after }
 import ./palette
-import ./robot { Robot }
+import ./helpers/robot { Robot }
 import ./seeds { Cache }
 import ./words
 

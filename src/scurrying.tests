@@ -8,7 +8,7 @@ import ./game { Game }
 import ./helpers/keyboard { first_turn, screen_after, shut_in_by_his_back, type_keys }
 import ./helpers/reading { message, plan_line }
 import ./helpers/turns { after, can_get_clear }
-import ./robot { Robot }
+import ./helpers/robot { Robot }
 import ./seeds { Cache }
 import ./words
 

@@ -4,7 +4,7 @@ import ./den
 import ./game { Game }
 import ./helpers/keyboard { game_after, render, screen_after, shut_in_by_his_back, type_keys }
 import ./helpers/reading { message }
-import ./robot { Robot }
+import ./helpers/robot { Robot }
 import ./seeds { Cache }
 
 test "arrows, hjkl and wasd all walk" {

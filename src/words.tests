@@ -1,5 +1,5 @@
 import ./bear
-import ./robot { Robot }
+import ./helpers/robot { Robot }
 
 test "he complains of the worst thing first" {
   game = Game.new(1)

@@ -1,13 +1,13 @@
 // A simple player for tests, who can predict the bear.
-import ./app { App }
-import ./coaxing { Situation }
-import ./comfort
-import ./cracks { Crack }
-import ./den { Cell, Direction }
-import ./game { Action, Game }
-import ./posture { Posture }
-import ./seeds { Cache }
-import ./weather
+import ../app { App }
+import ./situations { Situation }
+import ../comfort
+import ../cracks { Crack }
+import ../den { Cell, Direction }
+import ../game { Action, Game }
+import ../posture { Posture }
+import ../seeds { Cache }
+import ../weather
 
 pub data Robot { moves_moss: Bool = true, heeds_marks: Bool = true, is_warming_up: Bool = false }
 

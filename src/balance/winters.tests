@@ -2,13 +2,13 @@
 // coaxing.
 import random
 import extra/term_ui as ui
-import ./app { App }
-import ./cracks { Crack }
-import ./den { Cell }
-import ./game { Action, Game }
-import ./helpers/keyboard { render }
-import ./robot { Robot }
-import ./weather { Weather, Winter }
+import ../app { App }
+import ../cracks { Crack }
+import ../den { Cell }
+import ../game { Action, Game }
+import ../helpers/keyboard { render }
+import ../helpers/robot { Robot }
+import ../weather { Weather, Winter }
 
 fn end_of_winter(number: Int, moves_moss: Bool) -> Game {
   robot.play_winter(number, Robot { moves_moss }, (edit _shown) => {}).game

@@ -1,13 +1,13 @@
 // A search for a way to take a real vole on an errand, with moss as her only tool. It can change a
 // game only by playing it, so she walks, leaves footsteps, gets cold and hungry, and has to keep
 // out of his way.
-import ./coaxing { Moves, Situation }
-import ./cracks { Crack }
-import ./den { Cell }
-import ./game { Action, Game }
+import ./situations { Moves, Situation }
+import ../cracks { Crack }
+import ../den { Cell }
+import ../game { Action, Game }
 import ./robot
-import ./seeds { Cache }
-import ./weather { Weather }
+import ../seeds { Cache }
+import ../weather { Weather }
 
 pub type Errand = dig(Cache) | go_home
 
