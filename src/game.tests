@@ -1,30 +1,32 @@
 import ./helpers/situations { Situation }
 import ./helpers/errand { Errand, Planner }
 import ./helpers/robot
+import ./helpers/setups { Itch, at_home_with, in_week_of, moss_leaving }
 import ./words
 
-// Returns a new game in which she's in the nest and he's like this.
-pub fn at_home_with(sleeper: Bear) -> Game { Game { ..Game.new(1), bear: sleeper } }
-
-pub fn standing_with(sleeper: Bear, vole: Cell) -> Game { Game { ..at_home_with(sleeper), vole } }
-
-// Returns the same game, with her warm, fed and unhurt.
-pub fn refreshed(state: Game) -> Game { Game { ..state, body: Body {} } }
-
-pub fn with_body(state: Game, body: Body) -> Game { Game { ..state, body } }
-
-// Returns a new game in which she has eaten every seed in the nest.
-pub fn with_empty_nest() -> Game {
-  var state = Game.new(1)
-  while state.seeds.pantry > 0 { state.seeds.eat_from_pantry() }
-  state
+// Only this module may set a game's fields, so the set-ups in helpers/ go through these two.
+pub fn arranged(
+  start: Game,
+  turn: Size? = none,
+  vole: Cell? = none,
+  body: Body? = none,
+  bear: Bear? = none,
+  moss: Moss? = none,
+  seeds: Seeds? = none,
+) -> Game {
+  Game {
+    ..start,
+    turn: turn else start.turn,
+    vole: vole else start.vole,
+    body: body else start.body,
+    bear: bear else start.bear,
+    moss: moss else start.moss,
+    seeds: seeds else start.seeds,
+  }
 }
 
-// Returns a new game in which she has dug one seed.
-pub fn having_dug(cache: Cache) -> Game {
-  var state = Game.new(1)
-  state.seeds.dig(cache)
-  state
+pub fn add_itch(edit state: Game, cell: Cell, strength: comfort.Strength) {
+  state.itch(cell, strength)
 }
 
 test "a step takes a turn, and bumping into a wall doesn't" {
@@ -242,13 +244,6 @@ test "a nip during a stir counts but doesn't change it, and he's sore until he's
   }
 }
 
-// Returns a new game that's at the first turn of a week with this weather.
-fn in_week_of(outside: Weather) -> Game {
-  game = Game.new(1)
-  week = game.winter.by_week.find(outside) else panic("every winter has {outside.title}")
-  Game { ..game, turn: week * weather.turns_per_week }
-}
-
 // The first open cracks are in the north wall, the south wall and the roof.
 fn totals_of_drafts_and_drips(outside: Weather) -> (Int, Int) {
   nuisances = in_week_of(outside).nuisances()
@@ -269,9 +264,7 @@ test totals_of_drafts_and_drips {
 
 // Returns where he means to go when the still first week gives way to this weather.
 fn answer_to(outside: Weather) -> posture.Posture? {
-  var seed: u32 = 0
-  while Winter.new(seed).by_week[1] != outside { seed += 1 }
-  var game = Game { ..Game.new(seed), turn: 98 }
+  var game = Game { ..setups.before_week_of(outside), turn: 98 }
   game.play(:wait)
   if game.bear.stir is not none { panic("he stirred before the week was over") }
   game.play(:wait)
@@ -290,17 +283,6 @@ test "a draft chills her, and more so when the wind is behind it" {
   calm = body.warming(game.vole, game.bear.posture, [])
   game.play(:wait)
   expect game.body.warmth == body.max_warmth + calm - chill
-}
-
-// Returns moss that leaves just these cracks open.
-fn moss_leaving(open: [Crack]) -> Moss {
-  var moss = Moss.new()
-  while Crack.all.first_where(it => moss.plugs_up(it) == open.has(it) and moss.can_move(it))
-      is some(crack) {
-    moss.move(crack)
-  }
-
-  moss
 }
 
 // Whether she can do an errand, setting out from the doorstep warm and fed, with nothing to eat.
@@ -369,12 +351,6 @@ test "however she's shut in, t gets him off the door in 40 turns, and she gets c
   }
 }
 
-type Itch {
-  column: Int where 1 <= it <= 26,
-  row: Int where 5 <= it <= 16,
-  strength: Int where 1 <= it <= 12,
-}
-
 // She's shut in this many turns before a week begins, with the moss in one of its 126 ways.
 type Plight {
   week: Int where 1 <= it <= 9,
@@ -390,9 +366,7 @@ test "she can still break out if he itches, and the weather turns" (winter: u32,
     moss: moss_leaving(situations.openings()[plight.opening]),
   }
 
-  for itch in plight.itches {
-    start.itch(Cell { column: itch.column, row: itch.row }, itch.strength)
-  }
+  setups.add_itches(edit start, plight.itches)
 
   expect bear.every_way_across_the_door()
       .filter(it => not can_break_out(Game { ..start, bear: it }))
@@ -421,110 +395,4 @@ test "wherever she's freezing, what she's told is what would happen if she staye
       expect is_chilled or not said.contains("draft or drip")
     }
   }
-}
-
-pub type AnyState {
-  winter: u32,
-  week: Int where 0 <= it <= 9,
-  sleeper: u16,
-  is_still: Bool,
-  opening: Int where 0 <= it <= 125,
-  itches: List<Itch>,
-  nips: Int where 0 <= it <= 12,
-}
-
-// Returns a game at the start of some week, with him, the moss and his itches in any state at all.
-pub fn in_any_state(chosen: AnyState) -> Game {
-  sleepers = if chosen.is_still {
-    situations.fitting_postures().map(lying => Bear.new(lying))
-  } else {
-    bear.every_stir()
-  }
-
-  var state = Game {
-    ..Game.new(chosen.winter),
-    turn: chosen.week * 100,
-    bear: sleepers[Int(chosen.sleeper) % sleepers.size],
-    moss: moss_leaving(situations.openings()[chosen.opening]),
-  }
-
-  for itch in chosen.itches {
-    state.itch(Cell { column: itch.column, row: itch.row }, itch.strength)
-  }
-
-  if state.is_door_blocked() {
-    for _ in 0..chosen.nips { state.bear.nip() }
-  }
-
-  state
-}
-
-// Takes a real turn, but first puts back the calendar and her body, so that the weather holds and
-// she stays alive.
-fn Game.play_in_fixed_week(edit self, action: Action) {
-  (@turn, @body) = (@turn / 100 * 100, Body {})
-  @play(action)
-}
-
-// She only waits, until he has lain still for longer than any itch lasts. Returns his moves.
-pub fn wait_until_he_rests(edit state: Game) -> Int {
-  var moves = 0, still_turns = 0
-  while still_turns < 15 {
-    before = state.bear
-    state.play_in_fixed_week(:wait)
-    if state.bear.posture != before.posture { moves += 1 }
-    still_turns = if state.bear == before { still_turns + 1 } else { 0 }
-  }
-
-  moves
-}
-
-// Moves the moss in a real turn, by putting her at the crack just for that turn. Returns false if
-// she couldn't reach it from anywhere, as happens to one in the roof when he isn't under it.
-pub fn work_at(edit state: Game, crack: Crack) -> Bool {
-  stood = state.vole
-  state.vole = den.cells.first_where(
-    cell => den.is_floor(cell) and cracks.within_reach(cell, state.bear.posture) == crack
-  ) else return false
-  state.play_in_fixed_week(:work)
-  state.vole = stood
-  true
-}
-
-// Waits through the last turn of the week.
-pub fn see_new_week(edit state: Game) {
-  (state.turn, state.body) = (state.turn / 100 * 100 + 99, Body {})
-  state.play(:wait)
-}
-
-// Returns a game in which she's freezing, on the last turn before a north wind.
-pub fn as_the_week_ends(sleeper: Bear, vole: Cell) -> Game {
-  var seed: u32 = 0
-  while Winter.new(seed).by_week[1] != :north_wind { seed += 1 }
-  Game { ..Game.new(seed), turn: 99, bear: sleeper, vole, body: Body { warmth: 20 } }
-}
-
-// Returns each way that he can be at rest in this weather, with her at a crack that she can work,
-// having just left an itch this strong where she stands.
-pub fn itching_at_a_crack(outside: Weather, strength: comfort.Strength) -> List<(Game, Crack)> {
-  var found = List<(Game, Crack)>()
-  start = in_week_of(outside)
-  for from in situations.resting_situations(outside).keys() {
-    for crack in from.workable() {
-      for vole in den.cells.filter(cell => cell.distance(crack.cell) <= 1) {
-        if from.lying.part_at(vole) is none | some(:back) { continue }
-        var state = Game {
-          ..start,
-          vole,
-          bear: Bear.new(from.lying),
-          moss: moss_leaving(from.open),
-        }
-
-        state.itch(vole, strength)
-        found.push((state, crack))
-      }
-    }
-  }
-
-  found
 }

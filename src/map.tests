@@ -1,5 +1,6 @@
 import colors { ColorSupport }
 import ./bear { Bear }
+import ./helpers/setups
 import ./helpers/situations
 
 // Returns how his fur looks, and how the floor does, with this on every cell and however he lies.
@@ -11,7 +12,7 @@ fn fur_and_floor(kind: comfort.Kind, strength: comfort.Strength) -> (List<Tile>,
   })
 
   for lying in situations.fitting_postures() {
-    state = game.at_home_with(Bear.new(lying))
+    state = setups.at_home_with(Bear.new(lying))
     for cell in plain {
       edit seen = if lying.covers(cell) { fur } else { floor }
       seen.push_unique(tile_at(state, cell, [Nuisance { kind, cell, strength }]))

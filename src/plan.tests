@@ -1,4 +1,5 @@
-import ./game { AnyState }
+import ./helpers/setups { AnyState }
+import ./helpers/turns
 
 // Returns why the plan refuses this, if it does.
 fn Plan.try_edit(edit self, change: Edit, state: Game) -> Refusal? {
@@ -9,7 +10,7 @@ fn Plan.try_edit(edit self, change: Edit, state: Game) -> Refusal? {
 // Makes these edits in a week that counts from 1, and returns why the last was refused.
 fn last_refusal(week: Int, changes: List<Edit>) -> Refusal? {
   var state = Game.new(1), plan = Plan.new(), refusal: Refusal? = none
-  for _ in 1..week { game.see_new_week(edit state) }
+  for _ in 1..week { turns.see_new_week(edit state) }
   for change in changes { refusal = plan.try_edit(change, state) }
   refusal
 }
@@ -42,16 +43,16 @@ test "a step opens a crack that's plugged by then, and plugs one that's open" {
 // showed up to that step.
 fn check_by_playing(changes: [Edit], start: Game) {
   var plan = Plan.new(), state = start
-  var moves = game.wait_until_he_rests(edit state)
+  var moves = turns.wait_until_he_rests(edit state)
   for change in changes {
     if change is :undo or plan.try_edit(change, start) is not none { continue }
     if change is :move(crack) {
-      if not game.work_at(edit state, crack) { return }
+      if not turns.work_at(edit state, crack) { return }
     } else {
-      game.see_new_week(edit state)
+      turns.see_new_week(edit state)
     }
 
-    moves += game.wait_until_he_rests(edit state)
+    moves += turns.wait_until_he_rests(edit state)
     expect plan.foresee(start) == Outlook { ..Outlook.of(state), moves }
   }
 }
@@ -60,12 +61,12 @@ test "after each step, he really comes to rest as the plan showed" (
   chosen: AnyState,
   changes: List<Edit>,
 ) {
-  check_by_playing(changes, game.in_any_state(chosen))
+  check_by_playing(changes, setups.in_any_state(chosen))
 }
 
 test "so he does for any two moves of moss, before or after any week turns" {
   var start = Game.new(1)
-  for _ in 0..each(0..9) { game.see_new_week(edit start) }
+  for _ in 0..each(0..9) { turns.see_new_week(edit start) }
   for from in Crack.all.filter(crack => start.moss.plugs_up(crack)) {
     for to in start.moss.open_cracks() {
       check_by_playing([:move(from), :move(to), :new_week], start)
@@ -80,8 +81,8 @@ fn followed(changes: List<Edit>, worked: Crack?, is_new_week: Bool) -> (List<Ste
   before = Game.new(1)
   var plan = Plan.new(), after = copy before
   for change in changes { plan.revise(change, before) }
-  if worked is some(crack) { expect game.work_at(edit after, crack) } else { after.play(:wait) }
-  if is_new_week { game.see_new_week(edit after) }
+  if worked is some(crack) { expect turns.work_at(edit after, crack) } else { after.play(:wait) }
+  if is_new_week { turns.see_new_week(edit after) }
   is_dropped = plan.follow(before, after)
   (plan.steps, is_dropped)
 }
@@ -102,10 +103,10 @@ test "a new week crosses off its step, even if the weather stays the same" {
   var number: u32 = 0
   while Game.new(number).winter.by_week[1] != Game.new(number).winter.by_week[2] { number += 1 }
   var state = Game.new(number), plan = Plan.new()
-  game.see_new_week(edit state)
+  turns.see_new_week(edit state)
   plan.revise(:new_week, state)
   before = state
-  game.see_new_week(edit state)
+  turns.see_new_week(edit state)
   expect not plan.follow(before, state) and plan.steps == []
 }
 
@@ -113,14 +114,14 @@ test "at a crack, it's too soon just if he'd still move, or an itch would make t
   set_time_limit(120s)
 
   // She has just stepped on him, or tickled him.
-  moments = game.itching_at_a_crack(each(weather.Weather.all), each(2, 12))
+  moments = setups.itching_at_a_crack(each(weather.Weather.all), each(2, 12))
   var tipped = 0
   for (start, crack) in moments.chunks(3).map(three => three[0]) {
     var plan = Plan.new(), waited = copy start, worked = copy start
     plan.revise(:move(crack), start)
-    will_move = game.wait_until_he_rests(edit waited) > 0
+    will_move = turns.wait_until_he_rests(edit waited) > 0
     worked.play(:work)
-    _ = game.wait_until_he_rests(edit worked)
+    _ = turns.wait_until_he_rests(edit worked)
     is_untrue = worked.bear != plan.foresee(start).bear
     expect plan.steps[0].is_too_soon(start) == (will_move or is_untrue)
     if is_untrue and not will_move { tipped += 1 }

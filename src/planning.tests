@@ -7,6 +7,8 @@ import ./den { Cell }
 import ./game { Game }
 import ./helpers/keyboard { first_turn, screen_after, shut_in_by_his_back, type_keys }
 import ./helpers/reading { message, panel, plan_line }
+import ./helpers/setups
+import ./helpers/turns
 import ./posture { Posture }
 import ./helpers/robot { Robot }
 import ./words
@@ -175,9 +177,9 @@ test "the line gives way to the news, a warning and a hint, but only if they fil
   has_hint = each(false, true)
   sleeper =
     bear.every_stir().first_where(it => it.threatens(den.doorstep)) else panic("he never does")
-  var state = game.at_home_with(sleeper)
+  var state = setups.at_home_with(sleeper)
   if not has_hint {
-    state = game.as_the_week_ends(sleeper, Cell { column: 14, row: 1 })
+    state = setups.as_the_week_ends(sleeper, Cell { column: 14, row: 1 })
   }
 
   warning = words.warning(state) else panic("she isn't warned")
@@ -194,7 +196,7 @@ test "the most news that a turn can bring still fits, with a warning and a hint"
   for sleeper in bear.every_stir().filter(it => it.stir?.turns_left == 1) {
     for cell in den.cells.filter(cell => sleeper.threatens(cell)) {
       if cracks.within_reach(cell, sleeper.posture) is none { continue }
-      var shown = app.showing(game.as_the_week_ends(sleeper, cell), "")
+      var shown = app.showing(setups.as_the_week_ends(sleeper, cell), "")
       screen = type_keys(edit shown, "p7p ")
       expect screen.lines()[23].ends_with("q quit") and not screen.contains("…")
       expect screen.contains(words.hint(shown.game))
@@ -214,7 +216,7 @@ test "she's told to let a footstep fade, if it would tip him another way than th
 
   // The footstep alone wouldn't move him.
   var idle = copy shown.game, hasty = copy shown
-  expect game.wait_until_he_rests(edit idle) == 0
+  expect turns.wait_until_he_rests(edit idle) == 0
   _ = type_keys(edit hasty, " " + ".".repeat(30))
   expect hasty.game.bear.posture != expected
 

@@ -10,6 +10,7 @@ import ./cracks { Crack }
 import ./den { Cell }
 import ./game { Action, Game }
 import ./helpers/reading { Look, Screen, from_column, messages, panel }
+import ./helpers/setups
 import ./helpers/turns { after }
 import ./palette
 import ./helpers/robot { Robot }
@@ -344,7 +345,9 @@ test "at each turn of every stir toward her door she's told of it, whatever else
   her = Body { warmth: each(20, 100), belly: each(50, 300) }
   for sleeper in bear.every_stir().filter(it => it.threatens(den.doorstep)) {
     for vole in [den.nest, den.doorstep, Cell { column: 14, row: 1 }] {
-      expect warns_of_door(app.showing(game.with_body(game.standing_with(sleeper, vole), her), ""))
+      expect warns_of_door(
+        app.showing(game.arranged(setups.standing_with(sleeper, vole), body: her), "")
+      )
     }
   }
 }
@@ -456,20 +459,20 @@ fn check_plan(screen: Screen, played: Game, moves: Int, legend: Legend) {
 // the screen each time.
 fn check_planning(start: App, crack: Crack, legend: Legend) {
   var shown = copy start, played = start.game
-  var moves = game.wait_until_he_rests(edit played)
+  var moves = turns.wait_until_he_rests(edit played)
   shown.open_plan()
   check_plan(Screen.of(edit shown), played, moves, legend)
   check_calendar(Screen.of(edit shown), start.game)
-  if played.moss.can_move(crack) and game.work_at(edit played, crack) {
+  if played.moss.can_move(crack) and turns.work_at(edit played, crack) {
     shown.revise_plan(:move(crack))
-    moves += game.wait_until_he_rests(edit played)
+    moves += turns.wait_until_he_rests(edit played)
     check_plan(Screen.of(edit shown), played, moves, legend)
   }
 
   if start.game.turn >= 900 { return }
   shown.revise_plan(:new_week)
-  game.see_new_week(edit played)
-  moves += game.wait_until_he_rests(edit played)
+  turns.see_new_week(edit played)
+  moves += turns.wait_until_he_rests(edit played)
   check_plan(Screen.of(edit shown), played, moves, legend)
 }
 

@@ -7,6 +7,7 @@ import ./den { Direction }
 import ./game { Game }
 import ./helpers/keyboard { first_turn, screen_after, shut_in_by_his_back, type_keys }
 import ./helpers/reading { message, plan_line }
+import ./helpers/setups
 import ./helpers/turns { after, can_get_clear }
 import ./helpers/robot { Robot }
 import ./seeds { Cache }
@@ -186,7 +187,7 @@ test "however often she tries to scurry under him she's told no, but she can sti
 test "once the winter is over, scurrying toward his marks does just what walking does" {
   var shown = first_turn()
   _ = type_keys(edit shown, "kkkkH")
-  expect_as_walking_keys(app.showing(game.with_body(shown.game, Body { warmth: 0 }), ""))
+  expect_as_walking_keys(app.showing(game.arranged(shown.game, body: Body { warmth: 0 }), ""))
 }
 
 test "she scurries over marks while there's time" {
@@ -311,7 +312,7 @@ test "nor does one from any mark or any cell beside one, at any turn of a stir" 
   sleeper = stirs[Int(pick) % stirs.size]
   for cell in den.cells.filter(cell => den.is_open(cell)) {
     if Direction.all.any(way => sleeper.threatens(cell.toward(way))) {
-      expect_no_harm(app.showing(game.standing_with(sleeper, cell), ""))
+      expect_no_harm(app.showing(setups.standing_with(sleeper, cell), ""))
     }
   }
 }

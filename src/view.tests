@@ -5,6 +5,7 @@ import ./game { Game }
 import ./helpers/keyboard { game_after, render, screen_after, shut_in_by_his_back, type_keys }
 import ./helpers/reading { message }
 import ./helpers/robot { Robot }
+import ./helpers/setups
 import ./seeds { Cache }
 
 test "arrows, hjkl and wasd all walk" {
@@ -170,7 +171,7 @@ test "once she's startled, any key but z gets her up without taking a turn" {
 }
 
 test "once hunger has startled her, she may sleep again, a turn at a time" {
-  var shown = app.showing(game.with_body(game.with_empty_nest(), Body { belly: 100 }), "")
+  var shown = app.showing(game.arranged(setups.with_empty_nest(), body: Body { belly: 100 }), "")
   expect hold_z(edit shown, 10, 33ms).contains("Hunger wakes you.") and shown.game.turn == 1
 
   // It's the same hunger, so it doesn't startle her again.
@@ -180,7 +181,7 @@ test "once hunger has startled her, she may sleep again, a turn at a time" {
 
 test "shut in and freezing, she can't sleep and isn't told to, until he has warmed her" {
   shut_in = game_after(shut_in_by_his_back())
-  var shown = app.showing(game.with_body(shut_in, Body { warmth: 33 }), "")
+  var shown = app.showing(game.arranged(shut_in, body: Body { warmth: 33 }), "")
   screen = type_keys(edit shown, "z")
   expect screen.contains(too_cold) and screen.contains("You're freezing, but he's warming you.")
   expect screen.lines().has("You're shut in. Press t to nip him until he moves.")

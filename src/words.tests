@@ -1,5 +1,6 @@
 import ./bear
 import ./helpers/robot { Robot }
+import ./helpers/setups
 
 test "he complains of the worst thing first" {
   game = Game.new(1)
@@ -37,7 +38,7 @@ test "all through a winter, he complains of just what bothers him, from the wors
 
 test "his soreness takes its place among his complaints, by its size, until he's off the door" {
   for sleeper in bear.every_way_across_the_door() {
-    var state = game.at_home_with(sleeper)
+    var state = setups.at_home_with(sleeper)
     while state.is_shut_in() {
       state.play(:tickle)
       check_complaints(state)
@@ -48,7 +49,7 @@ test "his soreness takes its place among his complaints, by its size, until he's
 
 test "she's advised to plan until she has dug a seed, and then to sleep, while that's wise" {
   has_dug = each(false, true)
-  var state = if has_dug { game.having_dug(each(seeds.Cache.all)) } else { Game.new(1) }
+  var state = if has_dug { setups.having_dug(each(seeds.Cache.all)) } else { Game.new(1) }
   expect hint(state)
     == if has_dug {
       "Press z to sleep, which makes your seeds last three times as long."
@@ -95,7 +96,7 @@ test "whenever he's about to block the door, she's told to get out just if she c
   stirs = bear.every_stir().filter(sleeper => sleeper.threatens(den.doorstep))
   expect stirs.size > 100
   for sleeper in stirs {
-    state = game.at_home_with(sleeper)
+    state = setups.at_home_with(sleeper)
     expect (hint(state) == "Get out now, or you'll be shut in.") == can_end_up_outside(state)
   }
 }
