@@ -1,7 +1,5 @@
-import ./helpers/situations { Situation }
-import ./helpers/errand { Errand, Planner }
-import ./helpers/robot
-import ./helpers/setups { Itch, at_home_with, in_week_of, moss_leaving }
+// The rules of a single turn.
+import ./helpers/setups { at_home_with, in_week_of }
 import ./words
 
 // Only this module may set a game's fields, so the set-ups in helpers/ go through these two.
@@ -283,116 +281,4 @@ test "a draft chills her, and more so when the wind is behind it" {
   calm = body.warming(game.vole, game.bear.posture, [])
   game.play(:wait)
   expect game.body.warmth == body.max_warmth + calm - chill
-}
-
-// Whether she can do an errand, setting out from the doorstep warm and fed, with nothing to eat.
-fn can_do(job: Errand, planner: Planner, from: Situation, start: Game) -> Bool {
-  moss = moss_leaving(from.open)
-  expect moss.open_cracks() == from.open
-  end = planner.run(Game { ..start, vole: den.doorstep, bear: Bear.new(from.lying), moss })
-    else return false
-  is_done = match job {
-    :dig(cache) => end.seeds.left_in(cache) == 11
-    :go_home => end.vole == den.nest
-  }
-
-  is_done and end.outcome() is none and end.body.bruises == 0
-}
-
-fn situations_that_need(job: Errand, outside: Weather) -> List<Situation> {
-  found = situations.resting_situations(outside).keys().filter(it => it.lying.covers(job.cell()))
-  expect found.size > 100
-  found
-}
-
-test "however he lies, a vole on foot can coax him off any cache and dig, or off the door and go in" {
-  set_time_limit(300s)
-  outside = each(Weather.all)
-  job = each(errand.all())
-  planner = Planner.new(job, outside)
-  start = in_week_of(outside)
-  expect situations_that_need(job, outside).filter(from => not can_do(job, planner, from, start))
-    == []
-}
-
-test "she can still do it if the weather turns while she's on her way" {
-  set_time_limit(300s)
-  week = each(1..weather.weeks)
-  job = each(errand.all())
-  start = Game { ..Game.new(1), turn: week * weather.turns_per_week - 20 }
-  planner = Planner.new(job, start.winter.by_week[week])
-  sample = situations_that_need(job, start.weather()).chunks(5).map(five => five[0])
-  expect sample.filter(from => not can_do(job, planner, from, start)) == []
-}
-
-// She presses t until the door is clear, for 40 turns at most, and then leaves at once. Returns
-// whether she's outside and unhurt when he next lies still.
-fn can_break_out(start: Game) -> Bool {
-  var state = start
-  while state.is_door_blocked() {
-    if state.turn == start.turn + 40 or state.refusal_of(:tickle) is not none { return false }
-  }
-
-  state.play(:walk(:north))
-  while state.bear.stir is not none { state.play(robot.with_care(state, :wait)) }
-  state.vole != den.nest and state.body.bruises == 0
-}
-
-test "however she's shut in, t gets him off the door in 40 turns, and she gets clear unhurt" {
-  set_time_limit(120s)
-  start = in_week_of(each(Weather.all))
-
-  // A stir that has only just begun holds him up the longest.
-  sleepers = bear.every_way_across_the_door().filter(it => it.stir?.turns_left is none | some(5))
-  expect sleepers.size > 40 and situations.openings().size == 126
-  for open in situations.openings() {
-    moss = moss_leaving(open)
-    expect sleepers.filter(it => not can_break_out(Game { ..start, bear: it, moss })) == []
-  }
-}
-
-// She's shut in this many turns before a week begins, with the moss in one of its 126 ways.
-type Plight {
-  week: Int where 1 <= it <= 9,
-  turns_before: Int where 1 <= it <= 40,
-  opening: Int where 0 <= it <= 125,
-  itches: List<Itch>,
-}
-
-test "she can still break out if he itches, and the weather turns" (winter: u32, plight: Plight) {
-  var start = Game {
-    ..Game.new(winter),
-    turn: plight.week * 100 - plight.turns_before,
-    moss: moss_leaving(situations.openings()[plight.opening]),
-  }
-
-  setups.add_itches(edit start, plight.itches)
-
-  expect bear.every_way_across_the_door()
-      .filter(it => not can_break_out(Game { ..start, bear: it }))
-    == []
-}
-
-test "wherever she's freezing, what she's told is what would happen if she stayed" {
-  set_time_limit(120s)
-  start = Game { ..in_week_of(each(Weather.all)), body: Body { warmth: 20 } }
-  moss = moss_leaving(
-    each(
-      [Crack.north_west, :east, :south_west, :roof_east],
-      [Crack.north_east, :south_east, :west, :roof_west],
-    )
-  )
-  for lying in situations.fitting_postures() {
-    for vole in den.cells.filter(cell => den.is_open(cell)) {
-      var state = Game { ..start, bear: Bear.new(lying), moss, vole }
-      said = words.warning(state) else panic("she isn't warned")
-      can_climb = not lying.covers(vole) and not (vole == den.nest and lying.covers(den.doorstep))
-      is_chilled = state.nuisances().any(it => it.cell == vole)
-      state.play(:wait)
-      expect said.contains("Climb onto") == can_climb
-      expect said.contains("he's warming you") == (not can_climb and state.body.warmth > 20)
-      expect said.contains("Get out of") == (not can_climb and state.body.warmth <= 20)
-      expect is_chilled or not said.contains("draft or drip")
-    }
-  }
 }

@@ -1,6 +1,8 @@
-import ./bear
+import ./bear { Bear }
+import ./body { Body }
 import ./helpers/robot { Robot }
 import ./helpers/setups
+import ./helpers/situations
 
 test "he complains of the worst thing first" {
   game = Game.new(1)
@@ -106,4 +108,28 @@ test "shut in by his back, she's told to nip him, and can" {
     first_moment(it => it.vole == den.nest and it.bear.posture.part_at(den.doorstep) == :back)
   expect hint(state) == "You're shut in. Press t to nip him until he moves, or z to sleep."
   expect state.play(:tickle) succeeds
+}
+
+test "wherever she's freezing, what she's told is what would happen if she stayed" {
+  set_time_limit(120s)
+  start = game.arranged(setups.in_week_of(each(weather.Weather.all)), body: Body { warmth: 20 })
+  moss = setups.moss_leaving(
+    each(
+      [Crack.north_west, :east, :south_west, :roof_east],
+      [Crack.north_east, :south_east, :west, :roof_west],
+    )
+  )
+  for lying in situations.fitting_postures() {
+    for vole in den.cells.filter(cell => den.is_open(cell)) {
+      var state = game.arranged(start, vole: vole, bear: Bear.new(lying), moss: moss)
+      said = warning(state) else panic("she isn't warned")
+      can_climb = not lying.covers(vole) and not (vole == den.nest and lying.covers(den.doorstep))
+      is_chilled = state.nuisances().any(it => it.cell == vole)
+      state.play(:wait)
+      expect said.contains("Climb onto") == can_climb
+      expect said.contains("he's warming you") == (not can_climb and state.body.warmth > 20)
+      expect said.contains("Get out of") == (not can_climb and state.body.warmth <= 20)
+      expect is_chilled or not said.contains("draft or drip")
+    }
+  }
 }

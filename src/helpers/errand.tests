@@ -88,20 +88,20 @@ fn after_finishing(start: Game, errand: Errand) -> Game? {
 }
 
 // `needed` only tells the search what to try first.
-pub type Planner { errand: Errand, outside: Weather, needed: Map<Situation, Int> }
+pub type Search { errand: Errand, outside: Weather, needed: Map<Situation, Int> }
 
-pub fn Planner.new(errand: Errand, outside: Weather) -> Planner {
-  Planner { errand, outside, needed: Moves.new(outside).needed_to_clear([errand.cell()]) }
+pub fn Search.new(errand: Errand, outside: Weather) -> Search {
+  Search { errand, outside, needed: Moves.new(outside).needed_to_clear([errand.cell()]) }
 }
 
 const turns_per_move = 25
 
-fn Planner.moves_left(self, state: Game) -> Int {
+fn Search.moves_left(self, state: Game) -> Int {
   @needed.get(robot.situation(state).settled(@outside)) else panic("moss alone can't do it")
 }
 
 // Returns the game just after she has done the errand, or none if no way was found.
-pub fn Planner.run(self, start: Game) -> Game? {
+pub fn Search.run(self, start: Game) -> Game? {
   var untried: List<(Game, Int)> = [(start, @moves_left(start))]
   var soonest = Map<(Situation, Crack), Int>()
   while untried.find_min_by(((state, left)) => state.turn + left * turns_per_move) is some(best) {
