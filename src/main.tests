@@ -75,7 +75,7 @@ test "an arrow that arrives in pieces doesn't move her" {
   expect screen_on_slow_link(pieces, 100ms).contains("south wind in 86 turns")
 }
 
-test "another A straight afterward scurries her one step west" {
+test "an A straight after a broken arrow scurries her one step west" {
   screen = screen_on_slow_link(["\x1b", "[AA"], 100ms)
   expect screen.contains("south wind in 85 turns") and vole_on(screen) == (5, 13)
 }

@@ -64,7 +64,7 @@ test "after each step, he really comes to rest as the plan showed" (
   check_by_playing(changes, setups.in_any_state(chosen))
 }
 
-test "so he does for any two moves of moss, before or after any week turns" {
+test "he comes to rest as planned after any two moves of moss, wherever the week turns" {
   var start = Game.new(1)
   for _ in 0..each(0..9) { turns.see_new_week(edit start) }
   for from in Crack.all.filter(crack => start.moss.plugs_up(crack)) {

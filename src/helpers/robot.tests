@@ -113,7 +113,7 @@ fn nearest_safe(state: Game, from: Cell) -> Cell {
 }
 
 pub fn Robot.choose(edit self, state: Game) -> Action {
-  action = @plan(state)
+  action = @preference(state)
   if @heeds_marks { with_care(state, action) } else { action }
 }
 
@@ -129,7 +129,8 @@ pub fn with_care(state: Game, action: Action) -> Action {
   }
 }
 
-fn Robot.plan(edit self, state: Game) -> Action {
+// What she'd like to do next, before checking that it leaves her time to get out of his way.
+fn Robot.preference(edit self, state: Game) -> Action {
   @is_warming_up = state.body.warmth < if @is_warming_up { 95 } else { 34 }
   if @is_warming_up { return warm_up(state) }
   if @heeds_marks and state.vole == den.nest and state.bear.threatens(den.doorstep) {

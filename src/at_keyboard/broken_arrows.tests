@@ -1,7 +1,7 @@
 // Arrows that a slow link breaks into pieces, and the keys that look like those pieces.
 import extra/term_ui as ui
-import ./app { App }
-import ./helpers/keyboard { first_turn, render, type_keys }
+import ../app { App }
+import ../helpers/keyboard { first_turn, render, type_keys }
 
 // She's on his belly, where a step can be taken in any direction.
 fn in_the_open() -> App {
@@ -65,7 +65,7 @@ const strokes: List<Text> = [
   "\x1b[B", "\x1b[1;5A", "\x1b[99x", "\x1ba", "\x1b1", "\x0f", "\x1b[I",
 ]
 
-test "just those letters are ignored, and every other key does what it always does" {
+test "only a letter that may end an arrow is ignored, and every other key works as usual" {
   set_time_limit(120s)
   (start, first) = (in_the_open(), each(strokes))
   for second in strokes {

@@ -2,20 +2,20 @@
 // with the state of the game. What a symbol means is read from the help page.
 import colors { ColorSupport }
 import extra/tui
-import ./app { App }
-import ./bear
-import ./body { Body }
-import ./comfort { Nuisance }
-import ./cracks { Crack }
-import ./den { Cell }
-import ./game { Action, Game }
-import ./helpers/reading { Look, Screen, from_column, messages, panel }
-import ./helpers/setups
-import ./helpers/turns { after }
-import ./palette
-import ./helpers/robot { Robot }
-import ./seeds { Cache }
-import ./words
+import ../app { App }
+import ../bear
+import ../body { Body }
+import ../comfort { Nuisance }
+import ../cracks { Crack }
+import ../den { Cell }
+import ../game { Action, Game }
+import ../helpers/reading { Look, Screen, from_column, messages, panel }
+import ../helpers/setups
+import ../helpers/turns { after }
+import ../palette
+import ../helpers/robot { Robot }
+import ../seeds { Cache }
+import ../words
 
 data Legend {
   vole: Look,
@@ -397,7 +397,7 @@ fn has_cache(state: Game, is_wanted: fn(Int, Cell) -> Bool) -> Bool {
 }
 
 // If the balance changes and this fails, watch other winters.
-test "those winters show her in every kind of trouble, and the caches in every state" {
+test "the careless winters show her in every kind of trouble, and the caches in every state" {
   set_time_limit(120s)
   expect is_ever(it => it.bear.threatens(it.vole)) and is_ever(it => it.body.bruises == 2)
   expect is_ever(it => it.bear.is_leaving(it.vole))

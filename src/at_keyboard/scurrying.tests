@@ -1,17 +1,17 @@
 // Scurrying, as a player sees it at the keyboard.
 import random
-import ./app { App }
-import ./bear
-import ./body { Body }
-import ./den { Direction }
-import ./game { Game }
-import ./helpers/keyboard { first_turn, screen_after, shut_in_by_his_back, type_keys }
-import ./helpers/reading { message, plan_line }
-import ./helpers/setups
-import ./helpers/turns { after, can_get_clear }
-import ./helpers/robot { Robot }
-import ./seeds { Cache }
-import ./words
+import ../app { App }
+import ../bear
+import ../body { Body }
+import ../den { Direction }
+import ../game { Game }
+import ../helpers/keyboard { first_turn, screen_after, shut_in_by_his_back, type_keys }
+import ../helpers/reading { message, plan_line }
+import ../helpers/setups
+import ../helpers/turns { after, can_get_clear }
+import ../helpers/robot { Robot }
+import ../seeds { Cache }
+import ../words
 
 const shift_up = "\x1b[1;2A"
 const shift_down = "\x1b[1;2B"
@@ -211,7 +211,7 @@ test "she stops as he starts to stir toward her door, but not if she sets out du
   expect shown.game.vole == den.nest
 }
 
-test "she stops for that stir even if it starts on her first step" {
+test "she stops for a stir toward her door even if it starts on her first step" {
   var shown = first_turn()
   expect type_keys(edit shown, "KHlt").contains("south wind in 76 turns")
   expect expect_scurry(edit shown, "J", steps: 1, turns_left: 75).contains(door_warning)
@@ -306,7 +306,9 @@ test "through careless winters, no scurry bruises her or leaves her without time
   for start in careless_moments(each(0..8)) { expect_no_harm(start) }
 }
 
-test "nor does one from any mark or any cell beside one, at any turn of a stir" (pick: u16) {
+test "from on or beside any mark, no scurry bruises her or leaves her without time to get clear" (
+  pick: u16,
+) {
   set_time_limit(120s)
   stirs = bear.every_stir()
   sleeper = stirs[Int(pick) % stirs.size]

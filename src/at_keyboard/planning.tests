@@ -1,17 +1,17 @@
 // Planning, as a player sees it at the keyboard.
 import random
-import ./app { App }
-import ./bear
-import ./cracks { Crack }
-import ./den { Cell }
-import ./game { Game }
-import ./helpers/keyboard { first_turn, screen_after, shut_in_by_his_back, type_keys }
-import ./helpers/reading { message, panel, plan_line }
-import ./helpers/setups
-import ./helpers/turns
-import ./posture { Posture }
-import ./helpers/robot { Robot }
-import ./words
+import ../app { App }
+import ../bear
+import ../cracks { Crack }
+import ../den { Cell }
+import ../game { Game }
+import ../helpers/keyboard { first_turn, screen_after, shut_in_by_his_back, type_keys }
+import ../helpers/reading { message, panel, plan_line }
+import ../helpers/setups
+import ../helpers/turns
+import ../posture { Posture }
+import ../helpers/robot { Robot }
+import ../words
 
 fn panel_without_blanks(screen: Str) -> List<Text> { panel(screen).filter(line => line != "") }
 
@@ -225,7 +225,7 @@ test "she's told to let a footstep fade, if it would tip him another way than th
   expect shown.game.bear.posture == expected
 }
 
-// The ticket's rules for a plan's steps, which it keeps as the keys that added them.
+// A model of the rules for a plan's steps, which it keeps as the keys that added them.
 type Model { keys: List<Char> = [] }
 
 fn key_for(crack: Crack) -> Char { "12345678".char_list()[Int(crack)] }
