@@ -5,6 +5,9 @@ import ../app { App }
 import ../game { Game }
 import ../view
 
+// How long a turn takes while she sleeps.
+pub const turn_of_sleep = 40ms
+
 // Handles whatever has been sent to the session, and draws the screen.
 pub fn render(edit session: ui.Session, edit shown: App) -> tui.Frame {
   session.render((edit provider) => with ui.View = edit provider { view.show(edit shown) })
