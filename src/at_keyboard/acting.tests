@@ -1,7 +1,7 @@
 // The keys that take a turn, and what she's told when one is refused.
 import ../game { Action, Game }
-import ../helpers/keyboard { game_after, screen_after }
-import ../helpers/reading { message }
+import ../helpers/keyboard { first_turn, game_after, screen_after, type_keys }
+import ../helpers/reading { message, messages, panel, turns_left }
 
 test "arrows, hjkl and wasd all walk" {
   screen = screen_after(each("\x1b[A\x1b[D\x1b[D\x1b[C", "khhl", "waad"))
@@ -38,4 +38,19 @@ test message_after {
 
 test "with the door clear, t in the nest is refused and takes no turn" {
   expect message_after("t") == "Climb onto him first." and game_after("t") == Game.new(1)
+}
+
+test "she digs until her cheeks are full, and is then no longer offered space" {
+  var shown = first_turn()
+  expect turns_left(type_keys(edit shown, "KKL .....lJ")) == 71
+  for dug in 1..=8 {
+    screen = type_keys(edit shown, " ")
+    expect message(screen) == "You dig up a seed." and turns_left(screen) == 71 - dug
+  }
+
+  full = type_keys(edit shown, " ")
+  expect message(full) == "Your cheeks are full. Take the seeds home to your nest."
+  expect not messages(full).contains("Space") and turns_left(full) == 63
+  expect panel(full).has("Cheeks ● ● ● ● ● ●") and panel(full).has("Buried 40")
+  expect shown.game.seeds.eaten == 2
 }

@@ -2,7 +2,8 @@
 import extra/term_ui as ui
 import ../app { App }
 import ../game { Game }
-import ../helpers/keyboard { render, turn_of_sleep, type_keys }
+import ../helpers/keyboard { first_turn, render, turn_of_sleep, type_keys }
+import ../helpers/reading { message, turns_left }
 
 test "the help comes first, fits the screen, and comes back without taking a turn" {
   var shown = App.new(1)
@@ -54,6 +55,17 @@ test "the question about quitting is shown, and no time passes behind it or the 
   }
 }
 
+test "Esc closes the help and the question about quitting, and otherwise changes nothing" {
+  var shown = first_turn()
+  bumped = type_keys(edit shown, "j")
+  expect message(bumped) == "The earth is frozen hard." and turns_left(bumped) == 100
+  expect type_keys(edit shown, "\x1b") == bumped
+  expect type_keys(edit shown, "?\x1b") == bumped
+  stayed = type_keys(edit shown, "kq\x1b")
+  expect not stayed.contains("Press q again") and turns_left(stayed) == 99
+  expect turns_left(type_keys(edit shown, "k")) == 98
+}
+
 test "another winter can be started only when this one is over" {
   var shown = App.new(7)
   _ = type_keys(edit shown, " knr")
@@ -62,4 +74,16 @@ test "another winter can be started only when this one is over" {
   expect shown.winter_number == 7 and shown.game == Game.new(7)
   _ = type_keys(edit shown, "k" + ".".repeat(100) + "n")
   expect shown.winter_number == 8 and shown.game == Game.new(8)
+}
+
+test "the game's keys do nothing once it's over, and winter 0 follows the one with the last number" {
+  var shown = App.new(4_294_967_295)
+  _ = type_keys(edit shown, " k")
+  while shown.game.outcome() is none { _ = type_keys(edit shown, ".") }
+  ended = type_keys(edit shown, "")
+  expect ended.contains("You froze")
+  expect ended.contains("Press n for the next winter, or r to try this one again.")
+  for key in "kK tz.p".chars { expect type_keys(edit shown, "{key}") == ended }
+  expect type_keys(edit shown, "n").starts_with("Winter 0   Week 1 of 10")
+  expect shown.game == Game.new(0)
 }

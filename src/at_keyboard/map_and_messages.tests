@@ -1,7 +1,9 @@
 // Examples of what the screen shows as a winter goes on.
+import extra/tui { Color }
 import ../app { App }
 import ../game { Game }
-import ../helpers/keyboard { screen_after, type_keys }
+import ../helpers/keyboard { first_turn, screen_after, type_keys }
+import ../helpers/reading { Screen, turns_left }
 import ../seeds { Cache }
 
 test "the bear's face is drawn" { expect screen_after("").contains("░░╰╯░░░░░░╰╯░░") }
@@ -55,4 +57,19 @@ test "she's told when she has frozen" {
 test "she's warned before she starves, and told when she has" {
   expect screen_after("k".repeat(8) + ".".repeat(60)).contains("You're starving")
   expect screen_after("k".repeat(8) + ".".repeat(100)).contains("You starved in week 2")
+}
+
+// Returns the turns that are left in the week, and the colors of the Warm and Fed gauges.
+fn gauges_after(keys: Str) -> (Int, Color?, Color?) {
+  var shown = first_turn()
+  _ = type_keys(edit shown, keys)
+  screen = Screen.of(edit shown)
+  (turns_left(screen.text), screen.look(62, 2).style.color, screen.look(62, 3).style.color)
+}
+
+test gauges_after {
+  ".".repeat(66)           => (34, :yellow, :green)
+  ".".repeat(67)           => (33, :red, :green)
+  "kkkkk" + ".".repeat(61) => (34, :yellow, :green)
+  "kkkkk" + ".".repeat(62) => (33, :yellow, :red)
 }

@@ -5,8 +5,9 @@ import ../body { Body }
 import ../den
 import ../game { Game }
 import ../helpers/keyboard {
-  game_after, render, screen_after, shut_in_by_his_back, turn_of_sleep, type_keys,
+  first_turn, game_after, render, screen_after, shut_in_by_his_back, turn_of_sleep, type_keys,
 }
+import ../helpers/reading { message, messages, turns_left }
 import ../helpers/robot { Robot }
 import ../helpers/setups
 
@@ -29,6 +30,36 @@ test "she sleeps on by the clock, until a key wakes her without taking a turn" {
   session.advance(1s)
   _ = render(edit session, edit shown)
   expect shown.game.turn == 10 and shown.game.vole == den.nest
+}
+
+// Lets the clock run until something wakes her, and returns the text on the screen.
+fn sleep_on(edit shown: App) -> Text {
+  var session = ui.Session.new((80, 24))
+  loop {
+    screen = render(edit session, edit shown).text()
+    if shown.mode is not :asleep { return screen }
+    session.advance(turn_of_sleep)
+  }
+}
+
+test "she sleeps until she eats the nest's last seed, and then until the new week" {
+  var shown = first_turn()
+  asleep = type_keys(edit shown, "kkkkk{".".repeat(40)}jjjjjz")
+  expect message(asleep) == "Zzz" and asleep.contains("Press space to wake up.")
+  expect turns_left(asleep) == 49
+  woken = sleep_on(edit shown)
+  expect message(woken) == "You wake, and eat the last seed in the nest."
+  expect turns_left(woken) == 20
+  _ = type_keys(edit shown, "z")
+  expect message(sleep_on(edit shown)) == "You wake to a new week. The weather turns to south wind."
+  expect shown.game.turn == 100
+}
+
+test "if she's asleep, the help or the question about quitting gets her up without a word" {
+  var shown = first_turn()
+  _ = type_keys(edit shown, "z{each("?", "q")} ")
+  screen = sleep_on(edit shown)
+  expect shown.mode is :awake and message(screen) == "" and turns_left(screen) == 99
 }
 
 test "a key with Ctrl or Alt doesn't wake her" {
@@ -105,6 +136,17 @@ test "once the cold has woken her, she can't go back to sleep" {
   expect woken.contains("south wind in 33 turns")
   screen = type_keys(edit shown, " z")
   expect screen.contains(too_cold) and screen.contains("south wind in 33 turns")
+}
+
+test "if she's startled, the help gets her up, and what woke her is still shown" {
+  var shown = first_turn()
+  _ = type_keys(edit shown, "z")
+  startled = sleep_on(edit shown)
+  expect startled.contains("Press space to get up.") and turns_left(startled) == 33
+  up = type_keys(edit shown, "? ")
+  expect not messages(up).contains("get up") and message(up) == "You wake up shivering."
+  refused = type_keys(edit shown, "z")
+  expect message(refused) == too_cold and turns_left(refused) == 33
 }
 
 test "shut in and freezing, she can't sleep and isn't told to, until he has warmed her" {

@@ -5,6 +5,12 @@ import ../app { App }
 import ../den { Cell }
 import ./keyboard
 
+// The number of turns until the next week, which ends the top line.
+pub fn turns_left(screen: Str) -> Int {
+  [count, _] = screen.lines()[0].words().list().last_items(2) else panic("there's no top line")
+  count.to_int() else panic("there's no countdown")
+}
+
 // The lines beside the map, which starts on the second line.
 pub fn panel(screen: Str) -> List<Text> {
   screen.lines()[1..=den.rows].map(line => from_column(line, den.columns * 2 + 1))
