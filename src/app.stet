@@ -1,4 +1,5 @@
-// What the player sees besides the game itself.
+// Runs the game for the player: it takes her turns, sleeps and scurries, and keeps her plan, the
+// latest message and the mode. Every change of mode is made here.
 import ./arrows
 import ./den { Direction }
 import ./game { Action, Game }
@@ -11,16 +12,18 @@ import ./sleep
 // that a z that's held down can't send her back to sleep before the warning has been read.
 pub type Mode = reading_help | awake | asleep | startled | confirming_quit
 
+// The plan while it's open. It has a message of its own, so that the news is still there when it
+// closes.
+pub data PlanPage { message: Text = "" }
+
 pub type App {
   pub readonly winter_number: u32,
   pub readonly game: Game,
   pub readonly message: Text = "",
-  pub mode: Mode = :reading_help,
+  pub readonly mode: Mode = :reading_help,
   pub readonly plan: Plan = Plan.new(),
   // The plan stays open behind the help and the question about quitting, so it isn't a Mode.
-  pub readonly is_planning: Bool = false,
-  // It has a message of its own, so that the news is still there when it closes.
-  pub readonly plan_message: Text = "",
+  pub readonly plan_page: PlanPage? = none,
   pub arrows: arrows.Watcher = arrows.Watcher.new(),
 }
 
@@ -29,6 +32,18 @@ pub fn App.new(winter_number: u32) -> App { App { winter_number, game: Game.new(
 pub fn App.start_over(edit self, winter_number: u32) {
   self = App { ..App.new(winter_number), mode: :awake }
 }
+
+pub fn App.is_under_way(self) -> Bool { @game.turn > 0 and @game.outcome() is none }
+
+pub fn App.open_help(edit self) { @mode = :reading_help }
+
+pub fn App.ask_to_quit(edit self) { @mode = :confirming_quit }
+
+// Closes the help or the question about quitting, or gets her up if she's startled. Either way
+// she's then awake, even if she was asleep before, and the message stays.
+pub fn App.carry_on(edit self) { @mode = :awake }
+
+pub fn App.wake(edit self) { (@mode, @message) = (:awake, "You wake up.") }
 
 pub fn App.act(edit self, action: Action) {
   // After a turn of sleep she stays asleep, unless something wakes her.
@@ -120,16 +135,15 @@ fn after_step(before: App, way: Direction) -> App {
   after
 }
 
-pub fn App.wake(edit self) { (@mode, @message) = (:awake, "You wake up.") }
-
-pub fn App.open_plan(edit self) { @is_planning = true }
+pub fn App.open_plan(edit self) { @plan_page = PlanPage {} }
 
 pub fn App.revise_plan(edit self, change: plan.Edit) {
-  @plan_message = ""
-  @plan.revise(change, @game) catch refusal { @plan_message = words.plan_refusal(refusal) }
+  edit page = @plan_page else panic("the plan isn't open")
+  page.message = ""
+  @plan.revise(change, @game) catch refusal { page.message = words.plan_refusal(refusal) }
 }
 
 pub fn App.close_plan(edit self) {
   @plan.remember(@game)
-  (@is_planning, @plan_message) = (false, "")
+  @plan_page = none
 }

@@ -54,41 +54,66 @@ pub fn press(edit app: App, key: Key) {
   }
 
   // Planning changes nothing in the den, and she can't fall asleep over it.
-  claim if old app.is_planning or app.is_planning { identical(app.game, old app.game) }
-  claim if app.is_planning and app.mode is :asleep {
-    old app.is_planning and old app.mode is :asleep
+  spec was_planning = old app.plan_page is not none
+  claim if was_planning or app.plan_page is not none { identical(app.game, old app.game) }
+  claim if app.plan_page is not none and app.mode is :asleep {
+    was_planning and old app.mode is :asleep
   }
 
   // p opens the plan while she's awake and the winter isn't over, and only p and Esc close it.
-  claim (app.is_planning != old app.is_planning)
+  claim ((app.plan_page is not none) != was_planning)
     == (old app.mode is :awake
-      and if old app.is_planning {
+      and if was_planning {
         key is :char('p') | :escape
       } else {
         key is :char('p') and (old app.game).outcome() is none
       })
 
-  is_over = app.game.outcome() is not none
-  match (app.mode, key) {
-    (:confirming_quit, :char('q')) => ui.quit()
-    // q is next to w and a, so one slip shouldn't end a winter that's under way.
-    (_, :char('q')) => if is_over or app.game.turn == 0 {
-      ui.quit()
+  // q comes first, since it works in every mode.
+  if key is :char('q') {
+    // It's next to w and a, so one slip shouldn't end a winter that's under way.
+    if app.is_under_way() and app.mode is not :confirming_quit {
+      app.ask_to_quit()
     } else {
-      app.mode = :confirming_quit
+      ui.quit()
     }
-    (:reading_help | :confirming_quit, _) => app.mode = :awake
-    (_, :char('?')) => app.mode = :reading_help
-    (:asleep | :startled, :char('z')) => {}
-    (:asleep, _) => app.wake()
-    (:startled, _) => app.mode = :awake
-    (:awake, :char('p') | :escape) if app.is_planning => app.close_plan()
-    (:awake, _) if app.is_planning => if edit_for(key) is some(change) { app.revise_plan(change) }
-    (:awake, :char('p')) if not is_over => app.open_plan()
-    (:awake, :char('n')) if is_over => app.start_over(app.winter_number +% 1)
-    (:awake, :char('r')) if is_over => app.start_over(app.winter_number)
-    (:awake, _) if scurry_for(key) is some(way) => app.scurry(way)
-    (:awake, _) => if action_for(key) is some(action) { app.act(action) }
+
+    return
+  }
+
+  match app.mode {
+    :reading_help | :confirming_quit => app.carry_on()
+    // Any other key closes those two, even ?, which in the other modes opens the help.
+    _ if key is :char('?') => app.open_help()
+    :asleep => if key is not :char('z') { app.wake() }
+    :startled => if key is not :char('z') { app.carry_on() }
+    :awake => if app.plan_page is none {
+      press_in_den(edit app, key)
+    } else {
+      press_in_plan(edit app, key)
+    }
+  }
+}
+
+fn press_in_den(edit app: App, key: Key) {
+  is_over = app.game.outcome() is not none
+  match key {
+    :char('p') => if not is_over { app.open_plan() }
+    :char('n') => if is_over { app.start_over(app.winter_number +% 1) }
+    :char('r') => if is_over { app.start_over(app.winter_number) }
+    else => if scurry_for(key) is some(way) {
+      app.scurry(way)
+    } else if action_for(key) is some(action) {
+      app.act(action)
+    }
+  }
+}
+
+fn press_in_plan(edit app: App, key: Key) {
+  if key is :char('p') | :escape {
+    app.close_plan()
+  } else if edit_for(key) is some(change) {
+    app.revise_plan(change)
   }
 }
 

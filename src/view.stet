@@ -1,7 +1,7 @@
 // How the screen is laid out.
 import extra/term_ui as ui
 import extra/tui { Style }
-import ./app { App }
+import ./app { App, PlanPage }
 import ./controls
 import ./help
 import ./map
@@ -28,8 +28,8 @@ pub fn show(edit app: App) {
 fn run(edit app: App) {
   if app.mode is :reading_help {
     help.show()
-  } else if app.is_planning {
-    show_plan(app)
+  } else if app.plan_page is some(page) {
+    show_plan(app, page)
   } else {
     show_game(app)
   }
@@ -63,7 +63,7 @@ fn show_game(app: App) {
   key_line("arrows walk  space dig/moss  t tickle  z sleep  . wait  p plan  ? help  q quit")
 }
 
-fn show_plan(app: App) {
+fn show_plan(app: App, page: PlanPage) {
   ahead = app.plan.foresee(app.game)
   top_line("Your plan", app)
   ui.row(height: :fixed(map.height), gap: 1, () => {
@@ -74,7 +74,7 @@ fn show_plan(app: App) {
   if app.mode is :confirming_quit {
     ui.label(quit_question, style: prompt)
   } else {
-    ui.label(app.plan_message)
+    ui.label(page.message)
     ui.label("This is how he'd come to rest. No time passes while you plan.", style: prompt)
     ui.label("A crack's number has % after it if it's plugged, and > or \\ if it's open.")
   }

@@ -276,7 +276,7 @@ test "whatever she plans, the winter goes as it would have, and the steps keep t
   var player = Robot {}, rng = random.new(number)
   while unplanned.outcome() is none {
     if rng.below(12) == 0 {
-      shown.mode = :awake
+      shown.carry_on()
       _ = type_keys(edit shown, "p")
       for _ in 0..rng.below(8) {
         key = "12345678fuu".char_list()[rng.below(11)]
@@ -284,7 +284,7 @@ test "whatever she plans, the winter goes as it would have, and the steps keep t
       }
 
       line = plan_line(type_keys(edit shown, "p"))
-      expect line != no_longer_holds and not shown.is_planning
+      expect line != no_longer_holds and shown.plan_page is none
     }
 
     before = unplanned

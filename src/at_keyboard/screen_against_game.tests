@@ -88,7 +88,7 @@ test "with no colors, a cache that she can dig doesn't look like one that he's o
 
 test "with no colors, a draft on his leg doesn't look like the same draft on the floor" {
   var shown = App.new(1)
-  shown.mode = :awake
+  shown.carry_on()
   (leg, floor) = (Cell { column: 9, row: 4 }, Cell { column: 10, row: 4 })
   expect shown.game.bear.posture.part_at(leg) == :leg and not shown.game.bear.covers(floor)
   screen = Screen.of(edit shown)

@@ -90,14 +90,14 @@ fn hold_z(edit shown: App, repeats: Int, pause: Duration) -> Text {
 
 test "holding z down for five seconds doesn't freeze her" {
   var shown = App.new(1)
-  shown.mode = :awake
+  shown.carry_on()
   expect hold_z(edit shown, 150, 33ms).contains("You wake up shivering.")
   expect shown.game.body.warmth == 33
 }
 
 test "once she's startled, any key but z gets her up without taking a turn" {
   var shown = App.new(1)
-  shown.mode = :awake
+  shown.carry_on()
   expect hold_z(edit shown, 150, 33ms).contains("Press space to get up.")
   turn = shown.game.turn
   screen = type_keys(edit shown, each(" ", "k", "x"))
@@ -130,7 +130,7 @@ test "if she comes home freezing, holding z doesn't freeze her to death" {
 
 test "once the cold has woken her, she can't go back to sleep" {
   var shown = App.new(1)
-  shown.mode = :awake
+  shown.carry_on()
   woken = hold_z(edit shown, 150, 33ms)
   expect woken.contains("You wake up shivering.") and woken.contains("Press space to get up.")
   expect woken.contains("south wind in 33 turns")

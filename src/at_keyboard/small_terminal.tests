@@ -15,7 +15,7 @@ test "a screen that's too small stops the game" {
 
 test "she can't scurry while the screen is too small" {
   var shown = App.new(1), session = ui.Session.new((79, 24))
-  shown.mode = :awake
+  shown.carry_on()
   session.send_keys(each("K", "\x1b[1;2A"))
   _ = render(edit session, edit shown)
   expect shown.game == Game.new(1)

@@ -16,7 +16,7 @@ pub data Robot { moves_moss: Bool = true, heeds_marks: Bool = true, is_warming_u
 pub fn play_winter(number: Int, take player: Robot, see: fn(edit App)) -> App {
   var shown = App.new(u32(number))
   while shown.game.outcome() is none {
-    shown.mode = :awake
+    shown.carry_on()
     see(edit shown)
     shown.act(player.choose(shown.game))
   }
