@@ -1,40 +1,36 @@
 // What each key does.
 import extra/term_ui as ui
-import extra/tui { Key }
+import extra/tui { Key, Mods }
 import ./app { App }
+import ./cracks { Crack }
 import ./den { Direction }
 import ./game { Action }
 import ./plan
 
-pub fn listen(edit app: App) { on_key(edit app, (edit now, key) => press(edit now, key)) }
+pub fn listen(edit app: App) {
+  on_key(edit app, (edit now, key, mods) => press(edit now, key, mods))
+}
 
 // Only q works, and any key that answers the question about quitting.
 pub fn listen_for_quitting(edit app: App) {
-  on_key(edit app, (edit now, key) => {
-    if key is :char('q') or now.mode is :confirming_quit { press(edit now, key) }
+  on_key(edit app, (edit now, key, mods) => {
+    if key is :char('q') or now.mode is :confirming_quit { press(edit now, key, mods) }
   })
 }
 
-fn on_key(edit app: App, handle: fn(edit App, Key)) {
+fn on_key(edit app: App, handle: fn(edit App, Key, Mods)) {
   ui.on_event(event => {
     if app.arrows.is_stray(event) { return true }
     :key(key, mods) = event else return false
-    handle(edit app, as_plain(key, mods) else return false)
+
+    // The only modified keys that count, in any mode, are those that scurry.
+    if mods is not :plain and scurry_for(key, mods) is none { return false }
+    handle(edit app, key, mods)
     true
   })
 }
 
-// Shift with an arrow is read as the capital of its letter. Other modified keys are ignored.
-table as_plain(key: Key, mods: tui.Mods) -> Key? {
-  _      | :plain => key
-  :up    | :shift => :char('K')
-  :right | :shift => :char('L')
-  :down  | :shift => :char('J')
-  :left  | :shift => :char('H')
-  _      | _      => none
-}
-
-pub fn press(edit app: App, key: Key) {
+pub fn press(edit app: App, key: Key, mods: Mods) {
   // Only q quits, and a winter that's under way takes a second one.
   claim (ui.quit called)
     == (key is :char('q')
@@ -88,20 +84,20 @@ pub fn press(edit app: App, key: Key) {
     :asleep => if key is not :char('z') { app.wake() }
     :startled => if key is not :char('z') { app.carry_on() }
     :awake => if app.plan_page is none {
-      press_in_den(edit app, key)
+      press_in_den(edit app, key, mods)
     } else {
       press_in_plan(edit app, key)
     }
   }
 }
 
-fn press_in_den(edit app: App, key: Key) {
+fn press_in_den(edit app: App, key: Key, mods: Mods) {
   is_over = app.game.outcome() is not none
   match key {
     :char('p') => if not is_over { app.open_plan() }
     :char('n') => if is_over { app.start_over(app.winter_number +% 1) }
     :char('r') => if is_over { app.start_over(app.winter_number) }
-    else => if scurry_for(key) is some(way) {
+    else => if scurry_for(key, mods) is some(way) {
       app.scurry(way)
     } else if action_for(key) is some(action) {
       app.act(action)
@@ -117,36 +113,39 @@ fn press_in_plan(edit app: App, key: Key) {
   }
 }
 
-table action_for(key: Key) -> Action? {
-  :up or :char('k') or :char('w')    => :walk(:north)
-  :right or :char('l') or :char('d') => :walk(:east)
-  :down or :char('j') or :char('s')  => :walk(:south)
-  :left or :char('h') or :char('a')  => :walk(:west)
-  :char(' ') or :enter               => :work
-  :char('t')                         => :tickle
-  :char('z')                         => :sleep
-  :char('.')                         => :wait
+table way_for(key: Key) -> Direction? {
+  :up or :char('k') or :char('w')    => :north
+  :right or :char('l') or :char('d') => :east
+  :down or :char('j') or :char('s')  => :south
+  :left or :char('h') or :char('a')  => :west
   else                               => none
 }
 
-table scurry_for(key: Key) -> Direction? {
-  :char('K') or :char('W') => :north
-  :char('L') or :char('D') => :east
-  :char('J') or :char('S') => :south
-  :char('H') or :char('A') => :west
-  else                     => none
+// She scurries for Shift with a walking key. With a letter, that arrives as a plain capital.
+fn scurry_for(key: Key, mods: Mods) -> Direction? {
+  match (key, mods) {
+    (:char(letter), :plain) if letter is 'A'..='Z' => way_for(:char(letter.lower_ascii()))
+    (:char(_), _) => none
+    (_, :shift) => way_for(key)
+    else => none
+  }
 }
 
-table edit_for(key: Key) -> plan.Edit? {
-  :char('1') => :move(:north_west)
-  :char('2') => :move(:north_east)
-  :char('3') => :move(:east)
-  :char('4') => :move(:south_east)
-  :char('5') => :move(:south_west)
-  :char('6') => :move(:west)
-  :char('7') => :move(:roof_west)
-  :char('8') => :move(:roof_east)
-  :char('f') => :new_week
-  :char('u') => :undo
-  else       => none
+fn action_for(key: Key) -> Action? {
+  match key {
+    :char(' ') | :enter => :work
+    :char('t') => :tickle
+    :char('z') => :sleep
+    :char('.') => :wait
+    else => :walk(try way_for(key))
+  }
+}
+
+fn edit_for(key: Key) -> plan.Edit? {
+  match key {
+    :char('f') => :new_week
+    :char('u') => :undo
+    :char(digit) => :move(try Crack.all.first_where(crack => crack.number() == digit.to_digit(10)))
+    else => none
+  }
 }
