@@ -1,6 +1,6 @@
 // How the screen is laid out.
 import extra/term_ui as ui
-import extra/tui { Style }
+import extra/tui { Frame, Style }
 import ./app { App, PlanPage }
 import ./controls
 import ./help
@@ -52,45 +52,57 @@ fn pause(edit app: App) {
 }
 
 fn show_game(app: App) {
-  top_line("Winter {app.winter_number}", app)
-  ui.row(height: :fixed(map.height), gap: 1, () => {
-    ui.canvas(width: :fixed(map.width), (edit frame) => map.draw(edit frame, app.game))
-    panel.show(app.game)
-  })
-
-  messages(app)
-  plan_line(app)
-  key_line("arrows walk  space dig/moss  t tickle  z sleep  . wait  p plan  ? help  q quit")
+  lay_out(
+    title: "Winter {app.winter_number}",
+    calendar: words.calendar(app.game),
+    draw_map: (edit frame) => map.draw(edit frame, app.game),
+    beside_map: () => panel.show(app.game),
+    under_map: () => {
+      messages(app)
+      plan_line(app)
+    },
+    keys: "arrows walk  space dig/moss  t tickle  z sleep  . wait  p plan  ? help  q quit",
+  )
 }
 
 fn show_plan(app: App, page: PlanPage) {
   ahead = app.plan.foresee(app.game)
-  top_line("Your plan", app)
-  ui.row(height: :fixed(map.height), gap: 1, () => {
-    ui.canvas(width: :fixed(map.width), (edit frame) => map.draw_plan(edit frame, app.game, ahead))
-    panel.show_plan(app.plan.steps, app.game, ahead)
-  })
-
-  if app.mode is :confirming_quit {
-    ui.label(quit_question, style: prompt)
-  } else {
-    ui.label(page.message)
-    ui.label("This is how he'd come to rest. No time passes while you plan.", style: prompt)
-    ui.label("A crack's number has % after it if it's plugged, and > or \\ if it's open.")
-  }
-
-  ui.spacer()
-  key_line("1-8 open/plug  f forecast weather  u undo  p or Esc close  ? help  q quit")
+  lay_out(
+    title: "Your plan",
+    calendar: words.calendar(app.game),
+    draw_map: (edit frame) => map.draw_plan(edit frame, app.game, ahead),
+    beside_map: () => panel.show_plan(app.plan.steps, app.game, ahead),
+    under_map: () => {
+      plan_messages(app, page)
+      ui.spacer()
+    },
+    keys: "1-8 open/plug  f forecast weather  u undo  p or Esc close  ? help  q quit",
+  )
 }
 
-fn top_line(title: Str, app: App) {
+// The layout that the game and the plan share. `under_map` has to fill the rows that are left, so
+// that the keys are on the bottom line.
+fn lay_out(
+  title: Str,
+  calendar: Str,
+  draw_map: fn(edit Frame),
+  beside_map: fn(),
+  under_map: fn(),
+  keys: Str,
+) {
   ui.row(gap: 3, () => {
     ui.label(title, style: Style { bold: true })
-    ui.label(words.calendar(app.game))
+    ui.label(calendar)
   })
-}
 
-fn key_line(keys: Str) { ui.label(keys, style: Style { dim: true }) }
+  ui.row(height: :fixed(map.height), gap: 1, () => {
+    ui.canvas(width: :fixed(map.width), draw_map)
+    beside_map()
+  })
+
+  under_map()
+  ui.label(keys, style: Style { dim: true })
+}
 
 fn messages(app: App) {
   if app.game.outcome() is some(outcome) {
@@ -120,4 +132,14 @@ fn plan_line(app: App) {
       frame.put(0, 0, line, Style { color: :green })
     }
   })
+}
+
+fn plan_messages(app: App, page: PlanPage) {
+  if app.mode is :confirming_quit {
+    ui.label(quit_question, style: prompt)
+  } else {
+    ui.label(page.message)
+    ui.label("This is how he'd come to rest. No time passes while you plan.", style: prompt)
+    ui.label("A crack's number has % after it if it's plugged, and > or \\ if it's open.")
+  }
 }
