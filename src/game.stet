@@ -87,13 +87,6 @@ pub fn Game.nuisances(self) -> List<Nuisance> {
   @moss.lets_in(@weather()) + @itches
 }
 
-// What this week's weather sends through each crack that has no moss in it, and the itches.
-pub spec fn Game.all_that_bothers(self) -> [Nuisance] {
-  this_week = @winter.by_week[min(@turn / 100, 9)]
-  Crack.all.filter(crack => not @moss.plugs_up(crack)).flat_map(crack => crack.nuisances(this_week))
-    + @itches
-}
-
 // Returns how much warmth she gains in a turn where she is, which is negative if she loses it.
 pub fn Game.warming(self) -> Int { body.warming(@vole, @bear.posture, @nuisances()) }
 
@@ -242,38 +235,6 @@ fn Game.nibble(edit self) {
   @body.eat_seed()
 }
 
-// Everything that she may do, none of which is ever refused.
-pub spec fn Game.allows(self, action: Action) -> Bool {
-  @outcome() is none and match action {
-    :walk(way) => den.is_open(@vole.toward(way))
-      and not (@bear.covers(den.doorstep) and (@vole == den.nest or @vole.toward(way) == den.nest))
-    :work => (any cache: Cache {
-      @digs(action, cache) and @seeds.left_in(cache) > 0 and @seeds.cheeks < 6
-    })
-      or (any crack: Crack {
-        @reaches(crack) and @moss.plugs_up(crack) != @moss.is_carried
-      })
-    :tickle => if @vole == den.nest {
-      @bear.covers(den.doorstep)
-    } else {
-      @bear.posture.part_at(@vole) is some(part) and part is not :back
-    }
-    :wait => true
-    :sleep => @vole == den.nest and @body.warmth > 33
-  }
-}
-
-// A crack in the roof can be reached only from on top of him.
-spec fn Game.reaches(self, crack: Crack) -> Bool {
-  -1 <= crack.cell.column - @vole.column <= 1
-    and -1 <= crack.cell.row - @vole.row <= 1
-    and (crack.wall is not none or @bear.covers(@vole))
-}
-
-spec fn Game.digs(self, action: Action, cache: Cache) -> Bool {
-  action is :work and @vole == cache.cell and not @bear.covers(cache.cell)
-}
-
 fn Game.walk(edit self, direction: Direction) {
   next = @vole.toward(direction)
   if not den.is_open(next) { fail Refusal.wall }
@@ -317,4 +278,46 @@ fn Game.move_moss(edit self) {
   }
 
   @moss.move(crack)
+}
+
+// The rest of this file is for the claims, and is never run. It states the rules in its own words
+// and numbers, so that a slip in the code above can't change them too.
+
+// What this week's weather sends through each crack that has no moss in it, and the itches.
+pub spec fn Game.all_that_bothers(self) -> [Nuisance] {
+  this_week = @winter.by_week[min(@turn / 100, 9)]
+  Crack.all.filter(crack => not @moss.plugs_up(crack)).flat_map(crack => crack.nuisances(this_week))
+    + @itches
+}
+
+// Everything that she may do, none of which is ever refused.
+pub spec fn Game.allows(self, action: Action) -> Bool {
+  @outcome() is none and match action {
+    :walk(way) => den.is_open(@vole.toward(way))
+      and not (@bear.covers(den.doorstep) and (@vole == den.nest or @vole.toward(way) == den.nest))
+    :work => (any cache: Cache {
+      @digs(action, cache) and @seeds.left_in(cache) > 0 and @seeds.cheeks < 6
+    })
+      or (any crack: Crack {
+        @reaches(crack) and @moss.plugs_up(crack) != @moss.is_carried
+      })
+    :tickle => if @vole == den.nest {
+      @bear.covers(den.doorstep)
+    } else {
+      @bear.posture.part_at(@vole) is some(part) and part is not :back
+    }
+    :wait => true
+    :sleep => @vole == den.nest and @body.warmth > 33
+  }
+}
+
+// A crack in the roof can be reached only from on top of him.
+spec fn Game.reaches(self, crack: Crack) -> Bool {
+  -1 <= crack.cell.column - @vole.column <= 1
+    and -1 <= crack.cell.row - @vole.row <= 1
+    and (crack.wall is not none or @bear.covers(@vole))
+}
+
+spec fn Game.digs(self, action: Action, cache: Cache) -> Bool {
+  action is :work and @vole == cache.cell and not @bear.covers(cache.cell)
 }

@@ -54,12 +54,12 @@ fn vole(game: Game) {
     if warming > 0 { " +{warming}" } else { " {warming}" },
   )
   gauge("Fed  ", game.body.belly, body.max_belly, :green, "")
-  marks("Lives  ", body.fatal_bruises - game.body.bruises, body.fatal_bruises, "♥", :red)
+  tally("Lives  ", body.fatal_bruises - game.body.bruises, body.fatal_bruises, "♥", :red)
 }
 
 fn stores(game: Game) {
   ui.label("Seeds", style: heading)
-  marks("Cheeks ", game.seeds.cheeks, seeds.cheek_room, "●", :yellow)
+  tally("Cheeks ", game.seeds.cheeks, seeds.cheek_room, "●", :yellow)
   ui.label("Nest   {game.seeds.pantry}")
   ui.label("Buried {Cache.all.sum(cache => game.seeds.left_in(cache))}")
 }
@@ -99,10 +99,11 @@ fn gauge(title: Str, value: Int, most: Int, color: Color, note: Str) {
   ])
 }
 
-fn marks(title: Str, count: Int, most: Int, mark: Str, color: Color) {
+// A row of hearts or seeds, with a dot for each that she lacks.
+fn tally(title: Str, count: Int, most: Int, symbol: Str, color: Color) {
   ui.styled_text([
     Run { text: title },
-    Run { text: "{mark} ".repeat(count), style: Style { color } },
+    Run { text: "{symbol} ".repeat(count), style: Style { color } },
     Run { text: "· ".repeat(most - count), style: Style { dim: true } },
   ])
 }

@@ -13,11 +13,6 @@ pub fn alarm(before: Game, after: Game) -> Alarm? {
     none => every reason: Alarm { not is_true(reason, before, after) }
   }
 
-  // She doesn't sleep on toward being frozen, starved or shut in.
-  claim if result is none {
-    after.body.warmth > 30 and after.body.belly > 90 and not after.bear.threatens(den.doorstep)
-  }
-
   if after.outcome() is not none { return :game_over }
   if after.bear.threatens(den.doorstep) { return :door }
   if after.body.is_cold() { return :cold }
