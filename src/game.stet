@@ -70,7 +70,18 @@ pub fn Game.imagined(self, sleeper: Bear, moss: Moss) -> Game {
 
 pub fn Game.is_door_blocked(self) -> Bool { @bear.covers(den.doorstep) }
 
+// Whether he's stirring toward blocking the door. A stir that keeps him across it doesn't count.
+pub fn Game.is_door_threatened(self) -> Bool { @bear.threatens(den.doorstep) }
+
+pub fn Game.is_door_newly_threatened(self, before: Game) -> Bool {
+  @is_door_threatened() and not before.is_door_threatened()
+}
+
 pub fn Game.is_shut_in(self) -> Bool { @vole == den.nest and @is_door_blocked() }
+
+pub fn Game.has_week_turned(self, before: Game) -> Bool {
+  weather.week_of(@turn) != weather.week_of(before.turn)
+}
 
 pub fn Game.weather(self) -> Weather { @winter.on_turn(@turn) }
 

@@ -50,10 +50,16 @@ fn vole(game: Game) {
     "Warm ",
     game.body.warmth,
     body.max_warmth,
-    :yellow,
+    if game.body.is_cold() { :red } else { :yellow },
     if warming > 0 { " +{warming}" } else { " {warming}" },
   )
-  gauge("Fed  ", game.body.belly, body.max_belly, :green, "")
+  gauge(
+    "Fed  ",
+    game.body.belly,
+    body.max_belly,
+    if game.body.is_starving() { :red } else { :green },
+    "",
+  )
   tally("Lives  ", body.fatal_bruises - game.body.bruises, body.fatal_bruises, "♥", :red)
 }
 
@@ -83,17 +89,14 @@ fn sleeper(game: Game) {
   if game.is_door_blocked() { ui.label("Blocking your door!", style: alarming) }
 
   // The warning under the map may be about something more urgent.
-  if game.bear.threatens(den.doorstep) { ui.label("Will block your door!", style: alarming) }
+  if game.is_door_threatened() { ui.label("Will block your door!", style: alarming) }
 }
 
 fn gauge(title: Str, value: Int, most: Int, color: Color, note: Str) {
   filled = (value * bar_width).ceil_div(most)
   ui.styled_text([
     Run { text: title },
-    Run {
-      text: "█".repeat(filled),
-      style: Style { color: if value * 3 < most { :red } else { color } },
-    },
+    Run { text: "█".repeat(filled), style: Style { color } },
     Run { text: "·".repeat(bar_width - filled), style: Style { dim: true } },
     Run { text: note },
   ])

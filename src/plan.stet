@@ -135,8 +135,7 @@ pub fn Plan.follow(edit self, before: Game, after: Game) -> Bool {
     }
   }
 
-  is_new_week = weather.week_of(after.turn) != weather.week_of(before.turn)
-  if is_new_week { @steps = @steps.filter(step => step is not :new_week) }
+  if after.has_week_turned(before) { @steps = @steps.filter(step => step is not :new_week) }
 
   false
 }

@@ -20,7 +20,7 @@ pub fn stops(before: Game, after: Game, way: Direction) -> Bool {
     or (seeds.cache_at(after.vole) is some(cache) and after.seeds.left_in(cache) > 0)
     or (can_move_moss(after) and not can_move_moss(before))
     or (after.vole == den.doorstep and way is :east | :west)
-    or (after.bear.threatens(den.doorstep) and not before.bear.threatens(den.doorstep))
+    or after.is_door_newly_threatened(before)
     or after.body.is_cold()
     or after.body.is_starving()
 }

@@ -1,7 +1,6 @@
 // What wakes the vole while she sleeps in the nest.
 import ./den
 import ./game { Game }
-import ./weather
 
 pub type Alarm = game_over | door | cold | last_seed | hunger | new_week
 
@@ -14,17 +13,17 @@ pub fn alarm(before: Game, after: Game) -> Alarm? {
   }
 
   if after.outcome() is not none { return :game_over }
-  if after.bear.threatens(den.doorstep) { return :door }
+  if after.is_door_threatened() { return :door }
   if after.body.is_cold() { return :cold }
   if after.seeds.pantry == 0 and before.seeds.pantry > 0 { return :last_seed }
   if after.body.is_starving() { return :hunger }
-  if weather.week_of(after.turn) != weather.week_of(before.turn) { :new_week } else { none }
+  if after.has_week_turned(before) { :new_week } else { none }
 }
 
 // Whether a danger began during this turn of sleep, with the winter still going on.
 pub fn is_startling(before: Game, after: Game) -> Bool {
   after.outcome() is none
-    and ((after.bear.threatens(den.doorstep) and not before.bear.threatens(den.doorstep))
+    and (after.is_door_newly_threatened(before)
       or (after.body.is_cold() and not before.body.is_cold())
       or (after.body.is_starving() and not before.body.is_starving()))
 }

@@ -192,7 +192,7 @@ pub fn warning(game: Game) -> Text? {
 
   if game.body.is_cold() { return cold_warning(game) }
   if game.body.is_starving() { return "You're starving. Find a seed." }
-  if game.bear.threatens(den.doorstep) { return "He's about to lie across your door." }
+  if game.is_door_threatened() { return "He's about to lie across your door." }
   none
 }
 
@@ -254,7 +254,7 @@ fn nest_hint(game: Game) -> Str {
     }
   }
 
-  if game.bear.stir is some(stir) and game.bear.threatens(den.doorstep) {
+  if game.bear.stir is some(stir) and game.is_door_threatened() {
     // Her first step is onto the doorstep.
     return if game.bear.is_safety_within(stir.turns_left - 1, den.doorstep) {
       "Get out now, or you'll be shut in."
