@@ -11,6 +11,9 @@ import ./weather { Weather, Winter }
 // `work` digs at a cache, or moves the moss at a crack. `tickle` is a nip while she's shut in.
 pub type Action = walk(Direction) | work | tickle | wait | sleep
 
+// What `work` can come to.
+pub type Job = dig(Cache) | move_moss(Crack)
+
 // Why an action can't be taken. A refused action doesn't use up a turn.
 pub type Refusal =
   | wall
@@ -119,6 +122,23 @@ pub fn Game.outcome(self) -> Outcome? {
   if @turn >= weather.spring { :spring } else { none }
 }
 
+// Returns what `work` would do where she stands, or fails with why it would be refused.
+pub fn Game.job(self) -> Job {
+  if seeds.cache_at(@vole) is some(cache) {
+    if @seeds.left_in(cache) == 0 { fail Refusal.cache_empty }
+    if @bear.covers(cache.cell) { fail Refusal.cache_covered }
+    if @seeds.cheeks == seeds.cheek_room { fail Refusal.cheeks_full }
+    return :dig(cache)
+  }
+
+  crack = cracks.within_reach(@vole, @bear.posture) else fail Refusal.nothing_here
+  if not @moss.can_move(crack) {
+    fail if @moss.is_carried { Refusal.already_plugged } else { Refusal.no_moss }
+  }
+
+  :move_moss(crack)
+}
+
 // Takes the vole's action, and then lets one turn pass.
 pub fn Game.play(edit self, action: Action) {
   claim if fails { identical(self, old self) }
@@ -204,7 +224,10 @@ pub fn Game.play(edit self, action: Action) {
   if @outcome() is not none { fail Refusal.game_over }
   match action {
     :walk(direction) => @walk(direction)
-    :work => if seeds.cache_at(@vole) is some(cache) { @dig(cache) } else { @move_moss() }
+    :work => match @job() {
+      :dig(cache) => @seeds.dig(cache)
+      :move_moss(crack) => @moss.move(crack)
+    }
     :tickle => if @is_shut_in() { @bear.nip() } else { @tickle() }
     :wait => {}
     :sleep => {
@@ -273,22 +296,6 @@ fn Game.itch(edit self, cell: Cell, strength: comfort.Strength) {
 
   @itches.retain(itch => itch.cell != cell)
   @itches.push(Nuisance { kind: :tickle, cell, strength })
-}
-
-fn Game.dig(edit self, cache: Cache) {
-  if @seeds.left_in(cache) == 0 { fail Refusal.cache_empty }
-  if @bear.covers(cache.cell) { fail Refusal.cache_covered }
-  if @seeds.cheeks == seeds.cheek_room { fail Refusal.cheeks_full }
-  @seeds.dig(cache)
-}
-
-fn Game.move_moss(edit self) {
-  crack = cracks.within_reach(@vole, @bear.posture) else fail Refusal.nothing_here
-  if not @moss.can_move(crack) {
-    fail if @moss.is_carried { Refusal.already_plugged } else { Refusal.no_moss }
-  }
-
-  @moss.move(crack)
 }
 
 // The rest of this file is for the claims, and is never run. It states the rules in its own words

@@ -110,9 +110,7 @@ fn tile_at(game: Game, cell: Cell, nuisances: [Nuisance]) -> Tile {
   }
 
   if cell == game.vole { return vole_tile(game) }
-  if seeds.cache_at(cell) is some(cache) and game.seeds.left_in(cache) > 0 {
-    return cache_tile(game, cache)
-  }
+  if game.seeds.stocked_cache_at(cell) is some(cache) { return cache_tile(game, cache) }
 
   if game.bear.threatens(cell) { return Symbol.threatened.tile() }
 

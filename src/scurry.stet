@@ -1,5 +1,4 @@
 // What stops the vole while she scurries. News does too, which is for the app to notice.
-import ./cracks
 import ./den { Cell, Direction }
 import ./game { Game }
 import ./seeds
@@ -17,7 +16,7 @@ pub fn stops(before: Game, after: Game, way: Direction) -> Bool {
   claim if before.outcome() is none { result == has_reason }
 
   is_next_refused(after, way)
-    or (seeds.cache_at(after.vole) is some(cache) and after.seeds.left_in(cache) > 0)
+    or after.seeds.stocked_cache_at(after.vole) is not none
     or (can_move_moss(after) and not can_move_moss(before))
     or (after.vole == den.doorstep and way is :east | :west)
     or after.is_door_newly_threatened(before)
@@ -36,7 +35,8 @@ fn is_next_refused(game: Game, way: Direction) -> Bool {
 }
 
 fn can_move_moss(game: Game) -> Bool {
-  cracks.within_reach(game.vole, game.bear.posture) is some(crack) and game.moss.can_move(crack)
+  job = game.job() catch _ { return false }
+  job is :move_moss(_)
 }
 
 // Whether the next step would bruise her, or leave her too few turns to get off his marks.

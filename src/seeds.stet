@@ -37,6 +37,12 @@ pub fn Seeds.new() -> Seeds {
 
 pub fn Seeds.left_in(self, cache: Cache) -> Count { @buried[Int(cache)] }
 
+// Returns the cache on this cell, if it still has seeds.
+pub fn Seeds.stocked_cache_at(self, cell: Cell) -> Cache? {
+  cache = try cache_at(cell)
+  if @left_in(cache) > 0 { cache } else { none }
+}
+
 pub fn Seeds.is_any_dug(self) -> Bool { @buried != [per_cache; 4] }
 
 pub fn Seeds.dig(edit self, cache: Cache) {

@@ -229,17 +229,18 @@ pub fn hint(game: Game) -> Str {
   claim if result.starts_with("Press z to sleep") { has_dug }
 
   if game.vole == den.nest { return nest_hint(game) }
-  if seeds.cache_at(game.vole) is some(cache) and game.seeds.left_in(cache) > 0 {
-    if game.bear.covers(cache.cell) { return "Coax him off these seeds with a draft or a drip." }
-    return if game.seeds.cheeks < seeds.cheek_room { "Space digs up a seed." } else { "" }
+  job = game.job() catch reason {
+    return if reason is :cache_covered {
+      "Coax him off these seeds with a draft or a drip."
+    } else {
+      ""
+    }
   }
 
-  crack = cracks.within_reach(game.vole, game.bear.posture) else return ""
-  if not game.moss.can_move(crack) { return "" }
-  if game.moss.is_carried {
-    "Space plugs this crack."
-  } else {
-    "Space pulls the moss out of this crack."
+  match job {
+    :dig(_) => "Space digs up a seed."
+    :move_moss(_) if game.moss.is_carried => "Space plugs this crack."
+    :move_moss(_) => "Space pulls the moss out of this crack."
   }
 }
 
