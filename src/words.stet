@@ -2,6 +2,7 @@
 import ./comfort { Kind }
 import ./cracks { Crack }
 import ./den
+import ./events
 import ./game { Game, Outcome, Refusal }
 import ./plan { Plan, Step }
 import ./posture { Part, Pose }
@@ -127,33 +128,24 @@ pub fn complaints(game: Game) -> List<Text> {
   bothers.entry_list().filter(it => it.value > 0).sorted_by(it => -it.value).map(it => it.key)
 }
 
-// Tells what has happened between two moments.
+// Tells what has happened in a turn. She can drop her plan only by moving moss.
 pub fn news(before: Game, after: Game, has_dropped_plan: Bool) -> Text {
   var told = List<Text>()
-  if after.body.bruises > before.body.bruises {
-    told.push("He comes down on you! You wriggle out, bruised.")
-  }
+  for event in events.between(before, after) {
+    told.push(match event {
+      :bruised => "He comes down on you! You wriggle out, bruised."
+      :moss_moved => if after.moss.is_carried {
+        "You tug the moss out."
+      } else {
+        "You plug the crack."
+      }
+      :seed_dug => "You dig up a seed."
+      :cheeks_emptied => "You empty your cheeks into the nest."
+      :weather_turned => "The weather turns to {after.weather().title}."
+      :cache_uncovered => "He has moved off some of your seeds!"
+    })
 
-  if after.moss.is_carried != before.moss.is_carried {
-    told.push(if after.moss.is_carried { "You tug the moss out." } else { "You plug the crack." })
-  }
-
-  if has_dropped_plan { told.push("You drop your plan.") }
-  if after.seeds.buried != before.seeds.buried { told.push("You dig up a seed.") }
-  if after.vole == den.nest and before.seeds.cheeks > 0 {
-    told.push("You empty your cheeks into the nest.")
-  }
-
-  if after.weather() != before.weather() {
-    told.push("The weather turns to {after.weather().title}.")
-  }
-
-  if seeds.Cache.all.any(
-    cache => after.seeds.left_in(cache) > 0
-      and before.bear.covers(cache.cell)
-      and not after.bear.covers(cache.cell)
-  ) {
-    told.push("He has moved off some of your seeds!")
+    if event is :moss_moved and has_dropped_plan { told.push("You drop your plan.") }
   }
 
   told.join(" ")
