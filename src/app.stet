@@ -98,25 +98,29 @@ pub fn App.scurry(edit self, way: Direction) {
   // Only its last step is shown, so no earlier one may bring a threat to her door.
   claim every step in 1..@game.turn - old @game.turn { not brings_threat(old self, way, step) }
 
+  // It's still the same winter, and no page has opened.
+  claim @game.winter == old @game.winter and @game.turn >= old @game.turn
+  claim (@mode is :awake or @mode == old @mode) and @plan_page == old @plan_page
+
+  if scurry.stop_before_step(@game, way) is some(stop) { return @explain(stop) }
   loop {
     spec steps = @game.turn - old @game.turn
 
     invariant steps >= 0 and identical(self, walked(old self, way, steps))
     invariant steps == 0 or @game.allows(:walk(way))
+    invariant scurry.stop_before_step(@game, way) is none
     invariant @game.body.bruises == old @game.body.bruises
     invariant every step in 1..=steps { not brings_threat(old self, way, step) }
 
-    if scurry.is_unsafe(@game, way) {
-      @message = words.not_that_way
-      return
-    }
-
     before = copy @game
     @act(:walk(way))
-
-    // A message is news, or else why the first step was refused.
-    if @message != "" or scurry.stops(before, @game, way) { return }
+    if scurry.stop_after_step(before, @game, way) is some(stop) { return @explain(stop) }
   }
+}
+
+// Only the marks need a word. For any other stop, the message stays as her last step left it.
+fn App.explain(edit self, stop: scurry.Stop) {
+  if stop is :marks { @message = words.not_that_way }
 }
 
 spec fn walked(start: App, way: Direction, steps: Int) -> App {

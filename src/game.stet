@@ -122,6 +122,13 @@ pub fn Game.outcome(self) -> Outcome? {
   if @turn >= weather.spring { :spring } else { none }
 }
 
+// Returns what keeps her from taking a step this way, if anything does.
+pub fn Game.obstacle(self, direction: Direction) -> Refusal? {
+  next = @vole.toward(direction)
+  if not den.is_open(next) { return :wall }
+  if @is_door_blocked() and (next == den.nest or @vole == den.nest) { :door_blocked } else { none }
+}
+
 // Returns what `work` would do where she stands, or fails with why it would be refused.
 pub fn Game.job(self) -> Job {
   if seeds.cache_at(@vole) is some(cache) {
@@ -270,9 +277,8 @@ fn Game.nibble(edit self) {
 }
 
 fn Game.walk(edit self, direction: Direction) {
+  if @obstacle(direction) is some(refusal) { fail refusal }
   next = @vole.toward(direction)
-  if not den.is_open(next) { fail Refusal.wall }
-  if @is_door_blocked() and (next == den.nest or @vole == den.nest) { fail Refusal.door_blocked }
   @vole = next
   if next == den.nest { @seeds.empty_cheeks() }
   if @bear.posture.part_at(next) is some(part) and comfort.is_ticklish(part) {
